@@ -1,0 +1,18 @@
+// The teapot goes equally far from three chairs, which is at their circumcenter.
+import random { Rng }
+import ../geometry/triangle { Triangle }
+import ../rules/layout { Layout, Seat, seat_on }
+import ../rules/room { between, odd_table }
+
+pub fn propose(edit rng: Rng) -> Layout? {
+  table = odd_table(edit rng, 6)
+  var seats = List<Seat>()
+  for index in [0, 1 + rng.below(2), 3 + rng.below(2)] {
+    (edge, fraction) = (table.edge(index), between(edit rng, 0.35, 0.65))
+    seats.push(seat_on(edge, fraction, :reach(edge.at(fraction))))
+  }
+
+  chairs = Triangle { a: seats[0].place, b: seats[1].place, c: seats[2].place }
+  answer = try chairs.circumcenter()
+  Layout { table, figure: :teapot(chairs), seats, answer, middle: chairs.centroid() }
+}

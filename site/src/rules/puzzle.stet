@@ -1,0 +1,27 @@
+import random { Rng }
+import ../courses/teapot
+import ./figure { Kind }
+import ./layout { Layout }
+
+// A task that's fit to be played. Only this file can make one.
+pub type Puzzle { pub readonly kind: Kind, pub readonly layout: Layout }
+  claim @layout.is_sound()
+  claim @layout.figure.kind() == @kind
+
+// Lays one table after another until one is sound.
+pub fn deal(kind: Kind, edit rng: Rng) -> Puzzle {
+  claim result.kind == kind
+
+  loop {
+    layout = propose(kind, edit rng) else continue
+    if layout.is_sound() { return Puzzle { kind, layout } }
+  }
+}
+
+fn propose(kind: Kind, edit rng: Rng) -> Layout? {
+  claim if result is some(layout) { layout.figure.kind() == kind }
+
+  match kind {
+    :teapot => teapot.propose(edit rng)
+  }
+}
