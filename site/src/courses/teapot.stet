@@ -1,6 +1,7 @@
 // The teapot goes equally far from three chairs, which is at their circumcenter.
 import random { Rng }
 import ../geometry/triangle { Triangle }
+import ../rules/drafting { Construction, Stage, perpendicular_bisector, whole_circle }
 import ../rules/layout { Layout, Seat, seat_on }
 import ../rules/room { between, odd_table }
 
@@ -15,4 +16,16 @@ pub fn propose(edit rng: Rng) -> Layout? {
   chairs = Triangle { a: seats[0].place, b: seats[1].place, c: seats[2].place }
   answer = try chairs.circumcenter()
   Layout { table, figure: :teapot(chairs), seats, answer, middle: chairs.centroid() }
+}
+
+pub fn construct(chairs: Triangle) -> Construction {
+  first = perpendicular_bisector(chairs.a, chairs.b)
+  second = perpendicular_bisector(chairs.b, chairs.c)
+  spot = first.meets(second.line)
+  stages: List<Stage> = [
+    Stage("Equal arcs from two chairs give the line that is fair to both.", first.drawn_to(spot)),
+    Stage("Another pair of chairs gives a second line.", second.drawn_to(spot)),
+    Stage("From their crossing, one circle touches all three.", [whole_circle(spot, chairs.a)]),
+  ]
+  Construction { stages, spot }
 }

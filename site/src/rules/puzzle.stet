@@ -1,5 +1,6 @@
 import random { Rng }
 import ../courses/teapot
+import ./drafting { Construction }
 import ./figure { Kind }
 import ./layout { Layout }
 
@@ -23,5 +24,11 @@ fn propose(kind: Kind, edit rng: Rng) -> Layout? {
 
   match kind {
     :teapot => teapot.propose(edit rng)
+  }
+}
+
+pub fn Puzzle.construction(self) -> Construction {
+  match @layout.figure {
+    :teapot(chairs) => teapot.construct(chairs)
   }
 }

@@ -1,6 +1,7 @@
 import random
 import ../geometry/point { Point }
 import ./complaint { grains_per_mark }
+import ./drafting
 import ./room
 
 pub fn dealt(kind: Kind, seed: Int) -> Puzzle {
@@ -33,5 +34,14 @@ test "a search of the whole table finds no second answer" {
         expect unfairness(layout, piece) > 2 * grains_per_mark
       }
     }
+  }
+}
+
+test "compass and straightedge arrive at the answer, and the pencil passes over it" (seed: u32) {
+  for kind in Kind.all {
+    puzzle = dealt(kind, seed)
+    construction = puzzle.construction()
+    expect construction.spot.distance(puzzle.layout.answer) < 1e-6
+    expect construction.strokes().any(stroke => drafting.passes(stroke, puzzle.layout.answer))
   }
 }

@@ -1,0 +1,64 @@
+// Compass and straightedge. A construction finds its points only where circles and lines cross, so
+// it reaches the answer by another road than the formula that laid the table.
+import math { pi, tau }
+import ../geometry/circle { Circle }
+import ../geometry/point { Point }
+import ../geometry/segment { Segment }
+
+// A draftsman runs each stroke a little past the points that matter. This is in centimeters.
+const overshoot = 22.0
+
+// The angles are in radians, and a negative sweep goes counterclockwise.
+pub data Arc { circle: Circle, start: F64, sweep: F64 }
+pub type Stroke = arc(Arc) | line(Segment)
+
+pub data Stage { caption: Text, strokes: List<Stroke> }
+pub data Construction { stages: List<Stage>, spot: Point }
+
+pub fn Stage.new(caption: Str, take strokes: List<Stroke>) -> Stage { Stage { caption, strokes } }
+
+pub fn Construction.strokes(self) -> List<Stroke> { @stages.flat_map(stage => stage.strokes) }
+
+// Where the pencil is when this fraction of the stroke has been drawn.
+pub fn Stroke.at(self, fraction: F64) -> Point {
+  match self {
+    :arc(arc) => arc.circle.at(arc.start + arc.sweep * fraction)
+    :line(line) => line.at(fraction)
+  }
+}
+
+// The shorter arc between two points of a circle.
+pub fn arc(center: Point, from: Point, to: Point) -> Stroke {
+  ring = circle.through(center, from)
+  sweep = (center.sweep(from, to) + pi).floor_mod(tau) - pi
+  extra = (overshoot / ring.radius).copysign(sweep)
+  :arc(Arc { circle: ring, start: (from - center).angle() - extra, sweep: sweep + 2.0 * extra })
+}
+
+// A scratch of the compass, just long enough to show one point.
+pub fn scratch(center: Point, point: Point) -> Stroke { arc(center, point, point) }
+
+pub fn whole_circle(center: Point, point: Point) -> Stroke {
+  :arc(Arc { circle: circle.through(center, point), start: (point - center).angle(), sweep: tau })
+}
+
+// A line between two known points, with the arcs that found them.
+pub data Ruling { line: Segment, arcs: List<Stroke> = [] }
+
+pub fn Ruling.meets(self, other: Segment) -> Point {
+  @line.crossing(other) else panic("a sound layout's lines aren't parallel")
+}
+
+// Draws the arcs and then the line, which goes on as far as `point` if that's beyond its ends.
+pub fn Ruling.drawn_to(self, point: Point) -> List<Stroke> {
+  fraction = @line.fraction_at(point)
+  line = Segment { from: @line.at(min(fraction, 0.0)), to: @line.at(max(fraction, 1.0)) }
+  @arcs + [Stroke.line(line.trimmed(-overshoot))]
+}
+
+// The line of the points that are equally far from `a` and `b`.
+pub fn perpendicular_bisector(a: Point, b: Point) -> Ruling {
+  radius = 0.62 * a.distance(b)
+  line = Circle { center: a, radius }.common_chord(Circle { center: b, radius })
+  Ruling { line, arcs: [arc(a, line.from, line.to), arc(b, line.to, line.from)] }
+}

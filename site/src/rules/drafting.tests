@@ -1,0 +1,34 @@
+fn at(x: F64, y: F64) -> Point { Point { x, y } }
+
+// Whether the pencil passes over a point, which takes more than being on the same circle or line.
+pub fn passes(stroke: Stroke, point: Point) -> Bool {
+  match stroke {
+    :line(line) => line.nearest(point).distance(point) < 1e-6
+    :arc(Arc { circle, start, sweep }) => {
+      turn = (((point - circle.center).angle() - start) * sweep.sign()).floor_mod(tau)
+      circle.center.distance(point).is_near(circle.radius, 1e-6) and turn <= sweep.abs()
+    }
+  }
+}
+
+test "an arc goes the short way round, in either direction" {
+  (east, south) = (at(100.0, 0.0), at(0.0, 100.0))
+  for stroke in [arc(Point {}, east, south), arc(Point {}, south, east)] {
+    expect passes(stroke, east) and passes(stroke, at(60.0, 80.0)) and passes(stroke, south)
+    expect not passes(stroke, at(-100.0, 0.0))
+  }
+}
+
+test "a perpendicular bisector is ruled between two crossings that can be seen" {
+  ruling = perpendicular_bisector(at(100.0, 50.0), at(300.0, 50.0))
+  for end in [ruling.line.from, ruling.line.to] {
+    expect end.x.is_near(200.0, 1e-9) and ruling.arcs.count(stroke => passes(stroke, end)) == 2
+  }
+}
+
+test "a line is carried on to a point beyond either end" {
+  ruling = Ruling { line: Segment { from: at(0.0, 0.0), to: at(100.0, 0.0) } }
+  for point in [at(-300.0, 0.0), at(400.0, 0.0)] {
+    expect passes(ruling.drawn_to(point)[0], point) and passes(ruling.drawn_to(point)[0], Point {})
+  }
+}
