@@ -62,3 +62,28 @@ pub fn perpendicular_bisector(a: Point, b: Point) -> Ruling {
   line = Circle { center: a, radius }.common_chord(Circle { center: b, radius })
   Ruling { line, arcs: [arc(a, line.from, line.to), arc(b, line.to, line.from)] }
 }
+
+// The line that halves the corner at `tip`, whose edges lead clockwise to `first` and then
+// `second`.
+pub fn angle_bisector(tip: Point, first: Point, second: Point) -> Ruling {
+  radius = 0.45 * min(tip.distance(first), tip.distance(second))
+  ring = Circle { center: tip, radius }
+  a = ring.chord(Segment { from: tip, to: first }).to
+  b = ring.chord(Segment { from: tip, to: second }).to
+  far = Circle { center: a, radius }.common_chord(Circle { center: b, radius }).from
+  Ruling {
+    line: Segment { from: tip, to: far },
+    arcs: [arc(tip, a, b), scratch(a, far), scratch(b, far)],
+  }
+}
+
+// The line from a point that meets an edge squarely. The point is on the edge's right.
+pub fn perpendicular(point: Point, edge: Segment) -> Ruling {
+  Segment { from: a, to: b } = Circle { center: point, radius: 1.2 * edge.depth(point) }.chord(edge)
+  radius = 0.62 * a.distance(b)
+  beyond = Circle { center: a, radius }.common_chord(Circle { center: b, radius }).from
+  Ruling {
+    line: Segment { from: point, to: beyond },
+    arcs: [arc(point, a, b), scratch(a, beyond), scratch(b, beyond)],
+  }
+}

@@ -32,3 +32,15 @@ test "a line is carried on to a point beyond either end" {
     expect passes(ruling.drawn_to(point)[0], point) and passes(ruling.drawn_to(point)[0], Point {})
   }
 }
+
+test "a right angle is halved at 45°, through a crossing that can be seen" {
+  ruling = angle_bisector(Point {}, at(200.0, 0.0), at(0.0, 500.0))
+  expect ruling.line.from == Point {} and ruling.line.to.distance(at(90.0, 90.0)) < 1e-9
+  expect ruling.arcs.count(stroke => passes(stroke, ruling.line.to)) == 2
+}
+
+test "a perpendicular is ruled to a crossing on the far side of the edge" {
+  ruling = perpendicular(at(70.0, 200.0), Segment { from: Point {}, to: at(500.0, 0.0) })
+  expect ruling.line.to.x.is_near(70.0, 1e-9) and ruling.line.to.y < 0.0
+  expect ruling.arcs.count(stroke => passes(stroke, ruling.line.to)) == 2
+}

@@ -1,4 +1,7 @@
 import random { Rng }
+import ../courses/cake
+import ../courses/cloth
+import ../courses/sugar
 import ../courses/teapot
 import ./drafting { Construction }
 import ./figure { Kind }
@@ -24,11 +27,17 @@ fn propose(kind: Kind, edit rng: Rng) -> Layout? {
 
   match kind {
     :teapot => teapot.propose(edit rng)
+    :sugar => sugar.propose(edit rng)
+    :cloth => cloth.propose(edit rng)
+    :cake => cake.propose(edit rng)
   }
 }
 
 pub fn Puzzle.construction(self) -> Construction {
   match @layout.figure {
     :teapot(chairs) => teapot.construct(chairs)
+    :sugar(first, second, rail) => sugar.construct(first, second, rail)
+    :cloth(top) => cloth.construct(top)
+    :cake(flags) => cake.construct(flags)
   }
 }

@@ -45,3 +45,9 @@ test "compass and straightedge arrive at the answer, and the pencil passes over 
     expect construction.strokes().any(stroke => drafting.passes(stroke, puzzle.layout.answer))
   }
 }
+
+test "no cloth is larger than the one at the answer" (seed: u32, x: u8, y: u8) {
+  layout = dealt(:cloth, seed).layout
+  elsewhere = layout.answer + Point { x: F64(x) - 128.0, y: F64(y) - 128.0 }
+  expect layout.table.clearance(elsewhere) <= layout.table.clearance(layout.answer)
+}
