@@ -46,5 +46,5 @@ pub fn construct(flags: Triangle) -> Construction {
 // The line to a flag from the tip of the equilateral triangle on the side across from it.
 fn toward_flag(flag: Point, from: Point, to: Point) -> Ruling {
   tip = circle.through(from, to).common_chord(circle.through(to, from)).from
-  Ruling { line: Segment { from: tip, to: flag }, arcs: [arc(from, to, tip), arc(to, from, tip)] }
+  Ruling { line: Segment { from: tip, to: flag }, guides: [arc(from, to, tip), arc(to, from, tip)] }
 }

@@ -42,25 +42,28 @@ pub fn whole_circle(center: Point, point: Point) -> Stroke {
   :arc(Arc { circle: circle.through(center, point), start: (point - center).angle(), sweep: tau })
 }
 
-// A line between two known points, with the arcs that found them.
-pub data Ruling { line: Segment, arcs: List<Stroke> = [] }
+pub fn rule(from: Point, to: Point) -> Stroke { :line(Segment { from, to }.trimmed(-overshoot)) }
+
+// A line between two known points, with the strokes that found them.
+pub data Ruling { line: Segment, guides: List<Stroke> = [] }
 
 pub fn Ruling.meets(self, other: Segment) -> Point {
   @line.crossing(other) else panic("a sound layout's lines aren't parallel")
 }
 
-// Draws the arcs and then the line, which goes on as far as `point` if that's beyond its ends.
-pub fn Ruling.drawn_to(self, point: Point) -> List<Stroke> {
+// Rules the line, which goes on as far as `point` if that's beyond its ends.
+pub fn Ruling.ruled_to(self, point: Point) -> Stroke {
   fraction = @line.fraction_at(point)
-  line = Segment { from: @line.at(min(fraction, 0.0)), to: @line.at(max(fraction, 1.0)) }
-  @arcs + [Stroke.line(line.trimmed(-overshoot))]
+  rule(@line.at(min(fraction, 0.0)), @line.at(max(fraction, 1.0)))
 }
+
+pub fn Ruling.drawn_to(self, point: Point) -> List<Stroke> { @guides + [@ruled_to(point)] }
 
 // The line of the points that are equally far from `a` and `b`.
 pub fn perpendicular_bisector(a: Point, b: Point) -> Ruling {
   radius = 0.62 * a.distance(b)
   line = Circle { center: a, radius }.common_chord(Circle { center: b, radius })
-  Ruling { line, arcs: [arc(a, line.from, line.to), arc(b, line.to, line.from)] }
+  Ruling { line, guides: [arc(a, line.from, line.to), arc(b, line.to, line.from)] }
 }
 
 // The line that halves the corner at `tip`, whose edges lead clockwise to `first` and then
@@ -73,7 +76,7 @@ pub fn angle_bisector(tip: Point, first: Point, second: Point) -> Ruling {
   far = Circle { center: a, radius }.common_chord(Circle { center: b, radius }).from
   Ruling {
     line: Segment { from: tip, to: far },
-    arcs: [arc(tip, a, b), scratch(a, far), scratch(b, far)],
+    guides: [arc(tip, a, b), scratch(a, far), scratch(b, far)],
   }
 }
 
@@ -82,8 +85,21 @@ pub fn perpendicular(point: Point, edge: Segment) -> Ruling {
   Segment { from: a, to: b } = Circle { center: point, radius: 1.2 * edge.depth(point) }.chord(edge)
   radius = 0.62 * a.distance(b)
   beyond = Circle { center: a, radius }.common_chord(Circle { center: b, radius }).from
+  var guides: List<Stroke> = [arc(point, a, b), scratch(a, beyond), scratch(b, beyond)]
+
+  // An edge that's too short for the first arc to cut twice has to be carried on.
+  if edge.fraction_at(a) < 0.0 or edge.fraction_at(b) > 1.0 { guides.insert(0, rule(a, b)) }
+  Ruling { line: Segment { from: point, to: beyond }, guides }
+}
+
+// The line through a point that's parallel to `base`, as the far side of a rhombus.
+pub fn parallel(point: Point, base: Segment) -> Ruling {
+  ring = circle.through(base.from, point)
+  mark = ring.chord(base).to
+  crossings = Circle { ..ring, center: point }.common_chord(Circle { ..ring, center: mark })
+  far = if base.depth(point) > 0.0 { crossings.to } else { crossings.from }
   Ruling {
-    line: Segment { from: point, to: beyond },
-    arcs: [arc(point, a, b), scratch(a, beyond), scratch(b, beyond)],
+    line: Segment { from: point, to: far },
+    guides: [arc(base.from, point, mark), scratch(mark, far), scratch(point, far)],
   }
 }

@@ -22,7 +22,7 @@ test "an arc goes the short way round, in either direction" {
 test "a perpendicular bisector is ruled between two crossings that can be seen" {
   ruling = perpendicular_bisector(at(100.0, 50.0), at(300.0, 50.0))
   for end in [ruling.line.from, ruling.line.to] {
-    expect end.x.is_near(200.0, 1e-9) and ruling.arcs.count(stroke => passes(stroke, end)) == 2
+    expect end.x.is_near(200.0, 1e-9) and ruling.guides.count(stroke => passes(stroke, end)) == 2
   }
 }
 
@@ -36,11 +36,24 @@ test "a line is carried on to a point beyond either end" {
 test "a right angle is halved at 45°, through a crossing that can be seen" {
   ruling = angle_bisector(Point {}, at(200.0, 0.0), at(0.0, 500.0))
   expect ruling.line.from == Point {} and ruling.line.to.distance(at(90.0, 90.0)) < 1e-9
-  expect ruling.arcs.count(stroke => passes(stroke, ruling.line.to)) == 2
+  expect ruling.guides.count(stroke => passes(stroke, ruling.line.to)) == 2
 }
 
 test "a perpendicular is ruled to a crossing on the far side of the edge" {
   ruling = perpendicular(at(70.0, 200.0), Segment { from: Point {}, to: at(500.0, 0.0) })
   expect ruling.line.to.x.is_near(70.0, 1e-9) and ruling.line.to.y < 0.0
-  expect ruling.arcs.count(stroke => passes(stroke, ruling.line.to)) == 2
+  expect ruling.guides.count(stroke => passes(stroke, ruling.line.to)) == 2
+}
+
+test "an edge is carried on if the perpendicular's arc would miss its end" {
+  edge = Segment { from: Point {}, to: at(500.0, 0.0) }
+  expect perpendicular(at(70.0, 200.0), edge).guides[0] is :line(_)
+  expect perpendicular(at(250.0, 200.0), edge).guides[0] is :arc(_)
+}
+
+test "a parallel is found on either side of its base" {
+  y = each(80.0, -80.0)
+  ruling = parallel(at(60.0, y), Segment { from: Point {}, to: at(500.0, 0.0) })
+  expect ruling.line.to.distance(at(160.0, y)) < 1e-9
+  expect ruling.guides.count(stroke => passes(stroke, ruling.line.to)) == 2
 }

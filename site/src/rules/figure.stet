@@ -1,5 +1,6 @@
 // The kinds of task, and the points and lines that each one gives the player.
 import ../geometry/point { Point }
+import ../geometry/polygon { Polygon }
 import ../geometry/segment { Segment }
 import ../geometry/triangle { Triangle }
 import ./complaint { Wish }
@@ -9,6 +10,10 @@ pub table Kind | wish: Wish {
   sugar        | :less
   cloth        | :less
   cake         | :more
+  corner       | :more
+  square       | :more
+  runner       | :more
+  border       | :more
 }
 
 pub type Figure =
@@ -16,6 +21,12 @@ pub type Figure =
   | sugar(first_chair: Point, second_chair: Point, rail: Segment)
   | cloth(top: Triangle)
   | cake(flags: Triangle)
+  // The ribbon starts at the triangle's first corner.
+  | corner(top: Triangle)
+  | square(candle: Point, edge: Segment)
+  | runner(pin: Point, edge: Segment, far_side: Segment)
+  // The border starts at the first of the table's four corners.
+  | border(top: Polygon)
 
 pub fn Figure.kind(self) -> Kind {
   match self {
@@ -23,5 +34,9 @@ pub fn Figure.kind(self) -> Kind {
     :sugar(_, _, _) => :sugar
     :cloth(_) => :cloth
     :cake(_) => :cake
+    :corner(_) => :corner
+    :square(_, _) => :square
+    :runner(_, _, _) => :runner
+    :border(_) => :border
   }
 }

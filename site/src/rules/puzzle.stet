@@ -1,6 +1,10 @@
 import random { Rng }
+import ../courses/border
 import ../courses/cake
 import ../courses/cloth
+import ../courses/corner
+import ../courses/runner
+import ../courses/square
 import ../courses/sugar
 import ../courses/teapot
 import ./drafting { Construction }
@@ -30,6 +34,10 @@ fn propose(kind: Kind, edit rng: Rng) -> Layout? {
     :sugar => sugar.propose(edit rng)
     :cloth => cloth.propose(edit rng)
     :cake => cake.propose(edit rng)
+    :corner => corner.propose(edit rng)
+    :square => square.propose(edit rng)
+    :runner => runner.propose(edit rng)
+    :border => border.propose(edit rng)
   }
 }
 
@@ -39,5 +47,9 @@ pub fn Puzzle.construction(self) -> Construction {
     :sugar(first, second, rail) => sugar.construct(first, second, rail)
     :cloth(top) => cloth.construct(top)
     :cake(flags) => cake.construct(flags)
+    :corner(top) => corner.construct(top)
+    :square(candle, edge) => square.construct(candle, edge)
+    :runner(pin, edge, far_side) => runner.construct(pin, edge, far_side)
+    :border(top) => border.construct(top)
   }
 }
