@@ -51,7 +51,7 @@ pub fn Layout.is_sound(self) -> Bool {
   @has_a_decent_table()
     and @has_room_for_the_guests()
     and @has_its_answer_on_the_table()
-    and @answer.distance(@middle) >= 50.0
+    and @has_a_distinct_middle()
     and @has_one_sharp_answer()
 }
 
@@ -69,6 +69,11 @@ fn Layout.has_room_for_the_guests(self) -> Bool {
 fn Layout.has_its_answer_on_the_table(self) -> Bool {
   track = @track else return @table.clearance(@answer) >= 60.0
   track.length() >= 260.0 and track.trimmed(55.0).nearest(@answer).distance(@answer) < 1e-6
+}
+
+// The card can only tell the two apart if the piece can reach either, and they're not neighbors.
+fn Layout.has_a_distinct_middle(self) -> Bool {
+  @answer.distance(@middle) >= 50.0 and @allowed(@middle).distance(@middle) < 1e-6
 }
 
 // The guests are level at the answer, and a hand's width from it they no longer are, whichever way

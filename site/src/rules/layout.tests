@@ -50,18 +50,21 @@ test "guests who sit in each other's laps are rejected" {
   expect not tea_for(at(250.0, 0.0), at(350.0, 0.0), at(250.0, 500.0)).is_sound()
 }
 
-test "a track is rejected if it runs so that all of it is nearly fair" {
-  two = Layout { ..fair, seats: fair.seats[..2] }
-  expect Layout { ..two, track: Segment { from: at(50.0, 250.0), to: at(550.0, 250.0) } }.is_sound()
-  expect not Layout {
-    ..two,
-    track: Segment { from: at(290.0, 50.0), to: at(310.0, 450.0) },
-  }.is_sound()
+// Two of the guests, with a piece that slides. The answer is still at (300, 250).
+fn on_track(from: Point, to: Point, middle_at: F64 = 0.8) -> Layout {
+  track = Segment { from, to }
+  Layout { ..fair, seats: fair.seats[..2], track, middle: track.at(middle_at) }
 }
 
-test "an answer at the very end of its track is rejected" {
-  track = Segment { from: at(280.0, 250.0), to: at(590.0, 250.0) }
-  expect not Layout { ..fair, track }.is_sound()
+expect on_track(at(50.0, 250.0), at(550.0, 250.0)).is_sound()
+
+test "a track is rejected if it runs so that all of it is nearly fair" {
+  expect not on_track(at(290.0, 50.0), at(310.0, 450.0)).is_sound()
+}
+
+test "an answer at the very end of its track is rejected, and so is a middle" {
+  expect not on_track(at(280.0, 250.0), at(590.0, 250.0)).is_sound()
+  expect not on_track(at(50.0, 250.0), at(550.0, 250.0), middle_at: 1.0).is_sound()
 }
 
 test "a piece is kept on the table, or on its track" {

@@ -1,0 +1,43 @@
+// Turns distances into points, and into an opinion of the player's eye. One scale serves every
+// task.
+
+pub const full_marks = 100
+
+// A miss of this many centimeters earns half marks.
+const half_marks_miss = 25
+const keen_miss = 12
+const close_miss = 30
+
+// No two places in the room are further apart than this.
+pub type Centimeters = Int where 0 <= it <= 2000
+pub type Points = Int where 0 <= it <= full_marks
+
+pub fn points(miss: Centimeters) -> Points {
+  claim (result == full_marks) == (miss <= 1)
+
+  scale = half_marks_miss * half_marks_miss
+  divisor = scale + miss * miss
+  (full_marks * scale + divisor / 2) / divisor
+}
+
+pub proof fn a_closer_guess_never_scores_less(closer: Centimeters, further: Centimeters) {
+  claim if closer <= further { points(closer) >= points(further) }
+}
+
+// `middling` means that the player took the simple middle for the answer.
+pub type Sight = keen | close | middling | astray
+
+// `to_middle` is from the piece to the simple middle, and `apart` is from there to the answer.
+pub fn sight(miss: Centimeters, to_middle: Centimeters, apart: Centimeters) -> Sight {
+  claim (result == :keen) == (miss <= 12)
+
+  // Nobody is told that she chose the middle unless her piece is nearer to it than to the answer.
+  claim if result == :middling { to_middle < miss }
+
+  // A piece that's right on the middle is always caught.
+  claim if to_middle == 0 and miss >= 50 { result == :middling }
+
+  if miss <= keen_miss { return :keen }
+  if to_middle < miss and 2 * to_middle <= apart { return :middling }
+  if miss <= close_miss { :close } else { :astray }
+}

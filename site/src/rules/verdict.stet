@@ -1,0 +1,49 @@
+// All that follows from putting a piece down.
+import ../geometry/point { Point }
+import ./complaint { Complaint, Reading }
+import ./figure { Kind }
+import ./gauge { Gauge }
+import ./puzzle { Puzzle }
+import ./score { Centimeters, Points, Sight }
+
+pub type Verdict {
+  pub readonly kind: Kind,
+  pub readonly piece: Point,
+  // These two have an item for each seat.
+  pub readonly gauges: List<Gauge>,
+  pub readonly readings: List<Reading>,
+  pub readonly complaint: Complaint?,
+  pub readonly miss: Centimeters,
+  pub readonly points: Points,
+  pub readonly sight: Sight,
+  // How far the piece went toward the simple middle, where the answer is 0 and the middle is 1.
+  pub readonly pull: F64,
+}
+  claim @complaint == complaint.complaint(@readings, @kind.wish)
+  claim @points == score.points(@miss)
+
+// The place is brought onto the table first, since a saved one may have been changed by hand.
+pub fn judge(puzzle: Puzzle, place: Point) -> Verdict {
+  claim result.kind == puzzle.kind
+
+  layout = puzzle.layout
+  piece = layout.allowed(place)
+  readings = layout.readings(piece)
+  miss = between(piece, layout.answer)
+  lure = layout.middle - layout.answer
+  Verdict {
+    kind: puzzle.kind,
+    piece,
+    gauges: layout.gauges(piece),
+    complaint: complaint.complaint(readings, puzzle.kind.wish),
+    readings,
+    miss,
+    points: score.points(miss),
+    sight: score.sight(miss, between(piece, layout.middle), between(layout.middle, layout.answer)),
+    pull: (piece - layout.answer).dot(lure) / lure.dot(lure),
+  }
+}
+
+fn between(a: Point, b: Point) -> Centimeters {
+  a.distance(b).round().to_int(0, 2000) else panic("both places are in the room")
+}
