@@ -1,0 +1,46 @@
+// A round of the game. Its number decides everything, so friends can sit at the same tables.
+import random
+import time
+import ../geometry/point { Point }
+import ./figure { Kind }
+import ./puzzle { Puzzle }
+import ./verdict { Verdict }
+
+// There are few enough that a number is easy to pass on, and that a test can deal them all.
+pub const last_number = 9999
+pub const course_count = 8
+
+const first_day = time.Date { year: 2027, month: 1, day: 1 }
+
+pub type Number = Int where 1 <= it <= last_number
+
+pub type Banquet { pub readonly number: Number, pub readonly courses: List<Puzzle> }
+  claim every kind: Kind { @courses.count(course => course.kind == kind) == 1 }
+  claim @courses.size == course_count
+
+pub fn Banquet.new(number: Number) -> Banquet {
+  claim result.number == number
+
+  var rng = random.new(number)
+  var courses = List<Puzzle>()
+  for kind in Kind.all { courses.push(puzzle.deal(kind, edit rng)) }
+  rng.shuffle(edit courses)
+  Banquet { number, courses }
+}
+
+// Judges the courses that have been served, given where each one's piece was put.
+pub fn Banquet.verdicts(self, places: [Point]) -> List<Verdict> {
+  require places.size <= course_count
+
+  claim result.size == places.size
+  claim every i, judged in result { judged.kind == @courses[i].kind }
+
+  List.filled_by(places.size, i => verdict.judge(@courses[i], places[i]))
+}
+
+pub fn total(verdicts: [Verdict]) -> Int { verdicts.sum(judged => judged.points) }
+
+// Everyone who plays on the same date gets the same banquet.
+pub fn of_the_day(day: time.Date) -> Number {
+  1 + (day.day_number() - first_day.day_number()).floor_mod(last_number)
+}
