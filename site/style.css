@@ -27,3 +27,49 @@ body {
 @media (prefers-reduced-motion: reduce) {
   * { animation: none !important; transition: none !important }
 }
+
+.hall { display: grid; grid-template-rows: auto 1fr; min-height: 100dvh; background: none; color: var(--chalk) }
+.hall :is(h1, h2, h3, p) { margin-block: 0 }
+
+.eyebrow { color: var(--faded-ink); font-size: 0.72rem; letter-spacing: 0.09em; text-transform: uppercase }
+.onward { width: 100%; min-height: 2.8rem; font-size: 1.05rem }
+
+/* A course has the table on the left, and a menu card beside it. */
+.course {
+  display: grid;
+  grid-template-columns: minmax(0, calc((100dvh - 6.5rem) * 800 / 720)) 24rem;
+  gap: 1.5rem;
+  place-content: center;
+  align-items: center;
+  padding: 0 1.5rem 0.75rem;
+}
+
+.stage { position: relative; user-select: none; -webkit-user-select: none }
+.stage > svg { display: block; width: 100%; overflow: visible }
+
+.menu-card {
+  position: relative;
+  padding: 1.5rem;
+  border-radius: 3px;
+  outline: 1px solid var(--paper-line);
+  outline-offset: -8px;
+  background: var(--paper);
+  color: var(--ink);
+  box-shadow: 0 14px 40px #0007;
+}
+
+.brief { display: grid; gap: 0.3rem }
+.brief h1 { font-size: 2rem; font-weight: 400; line-height: 1.1 }
+.instruction { font-size: 1.08rem; line-height: 1.4 }
+.notes { display: grid; gap: 0.9rem; margin-top: 0.9rem; padding-top: 0.9rem; border-top: 1px solid var(--paper-line) }
+
+/* On a phone, the card is cut in two, and the table goes between the halves. */
+@media (max-width: 860px) {
+  .course { grid-template-columns: minmax(0, 36rem); gap: 0.6rem; align-content: start; padding: 0 0.6rem 1rem }
+  .course .stage { order: 1; overflow: clip; margin-inline: -0.6rem; padding-block: 0.4rem }
+  .course .menu-card { display: contents }
+  .brief, .notes { padding: 0.8rem 1rem; border-radius: 3px; background: var(--paper); z-index: 1 }
+  .brief h1 { font-size: 1.5rem }
+  .instruction { font-size: 0.95rem }
+  .notes { order: 2; margin: 0; border: 0 }
+}

@@ -1,19 +1,19 @@
-import ./art/scene { Scene }
-import ./cast
-import ./rules/banquet { Banquet, Number }
-import ./rules/room
+import locale
+import router
+import site
+import time
+import ./rules/banquet { Number }
+import ./screens/sitting { Sitting }
+
+// The page works in any folder of a site, since all of its addresses are query strings.
+const config = site.Config { base: "./" }
+
+var today = banquet.of_the_day(locale.local_date(Clock.now()) else time.date(Clock.now()))
+
+live number = requested() else @today
+
+fn requested() -> Number? { Number.of(try (try router.query("banquet")).to_int()) }
 
 view Page() {
-  live layout = Banquet(1).courses[1].layout
-
-  <main class="light">
-    <svg viewBox="0 0 {room.width} {room.height}" width="800">
-      <Scene
-        layout={@layout}
-        guests={cast.guests(1, 1, 3)}
-        moods={[:watchful, :furious, :smug]}
-        watching={room.center}
-      ></Scene>
-    </svg>
-  </main>
+  <div class="hall light"><Sitting key={@number} number={@number}/></div>
 }

@@ -43,7 +43,7 @@ pub view Guest(who: Delegate, seat: Seat, mood: Mood, watching: Point) {
       <ellipse fill={who.coat} cx="-32" rx="21" ry="30"/>
       <path class="gloves" d="M 2 -19 h 0 M 2 19 h 0"/>
     </g>
-    <g transform={svg.moved_to(@head)}>
+    <g transform="{svg.moved_to(@head)} scale(1.15)">
       <Head who={who} mood={mood} gaze={(watching - @head).unit() * 2.6}/>
     </g>
   </g>

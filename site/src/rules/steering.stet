@@ -1,0 +1,15 @@
+// Where a piece starts, and how the arrow keys move it.
+import ../geometry/point { Point }
+import ./layout { Layout }
+
+// A piece starts out of the way, so that it suggests neither the answer nor the middle.
+pub fn start(layout: Layout) -> Point {
+  track = layout.track else return layout.table.inset(42.0).corner(1)
+  layout.allowed(track.from)
+}
+
+// On a track, the piece takes a whole step toward whichever end lies more in the step's direction.
+pub fn nudged(layout: Layout, piece: Point, step: Point) -> Point {
+  track = layout.track else return layout.allowed(piece + step)
+  layout.allowed(piece + track.direction() * step.length().copysign(step.dot(track.direction())))
+}

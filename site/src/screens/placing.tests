@@ -1,0 +1,71 @@
+import test_tabs { BrowserTab, css, open_tab }
+import ../playing { is_at, position, put }
+
+with test_tabs
+
+// Banquet 1 begins with the runner, and then has the teapot.
+fn at_the_teapot() -> BrowserTab {
+  tab = open_tab("/?banquet=1")
+  put(tab, Point { x: 500.0, y: 280.0 })
+  tab.click("Lay the runner")
+  tab
+}
+
+test "nothing can be served until it has been moved" {
+  tab = at_the_teapot()
+  expect tab.is_disabled("Pour the tea")
+  tab.press("enter")
+  expect tab.texts(css("h1")) == ["The Teapot"]
+  put(tab, Point { x: 400.0, y: 300.0 })
+  expect tab.is_enabled("Pour the tea") and is_at(tab, ".piece", 400.0, 300.0)
+}
+
+test "a dish follows a drag, stops at the table's edge, and stays once it's let go" {
+  tab = at_the_teapot()
+  tab.point_at(css(".playable"), 400.0, 300.0)
+  tab.pointer_down()
+  tab.point_at(css(".playable"), 790.0, 300.0)
+  expect 670.0 < position(tab, ".piece").x < 690.0
+  tab.point_at(css(".playable"), 300.0, 420.0)
+  tab.pointer_up()
+  tab.point_at(css(".playable"), 500.0, 200.0)
+  expect is_at(tab, ".piece", 300.0, 420.0)
+}
+
+test "the arrow keys move a dish, finely with Shift" {
+  tab = at_the_teapot()
+  put(tab, Point { x: 400.0, y: 300.0 })
+  for key in ["right", "right", "up", "shift+down", "shift+down", "shift+left"] { tab.press(key) }
+  expect is_at(tab, ".piece", 415.0, 294.0)
+}
+
+test "on a track, a key takes a whole step and its opposite takes it back" {
+  tab = open_tab("/?banquet=1")
+  put(tab, Point { x: 504.0, y: 278.0 })
+  before = position(tab, ".piece")
+  tab.press("down")
+  after = position(tab, ".piece")
+  expect after.y > before.y and after.distance(before).is_near(8.0, 0.05)
+  tab.press("up")
+  expect position(tab, ".piece") == before
+}
+
+test "a finger carries the dish from the side, and a second finger is ignored" {
+  tab = at_the_teapot()
+  put(tab, Point { x: 400.0, y: 300.0 })
+  tab.finger_down(css(".playable"), 400.0, 350.0)
+  tab.finger_down(css(".playable"), 250.0, 200.0, finger: 2)
+  tab.finger_move(css(".playable"), 260.0, 220.0, finger: 2)
+  tab.finger_up(finger: 2)
+  tab.finger_move(css(".playable"), 420.0, 380.0)
+  expect is_at(tab, ".piece", 420.0, 330.0)
+}
+
+test "an interrupted touch leaves the dish where it was, ready to be moved again" {
+  tab = at_the_teapot()
+  tab.finger_down(css(".playable"), 400.0, 450.0)
+  tab.cancel_touch()
+  expect is_at(tab, ".piece", 400.0, 450.0)
+  put(tab, Point { x: 300.0, y: 300.0 })
+  expect is_at(tab, ".piece", 300.0, 300.0)
+}
