@@ -73,3 +73,9 @@ body {
   .instruction { font-size: 0.95rem }
   .notes { order: 2; margin: 0; border: 0 }
 }
+
+.sight { padding: 0.1rem 0.6rem; border-radius: 1rem; background: var(--sight); color: #fff; font-size: 0.8rem; white-space: nowrap }
+.keen { --sight: #27693f }
+.close { --sight: #2b6486 }
+.middling { --sight: #a34d0e }
+.astray { --sight: #6d6158 }

@@ -1,4 +1,5 @@
 // The delegates, and who sits where.
+import ./rules/complaint { Complaint }
 
 // `color` marks all that's theirs on the table, and `coat` is a darker shade for paper and cloth.
 pub table Delegate | title: Str       | color: Literal | coat: Literal | outcry: Str {
@@ -16,4 +17,17 @@ pub type Mood = watchful | content | smug | furious
 // complain.
 pub fn guests(banquet: Int, course: Int, count: Size) -> List<Delegate> {
   List.filled_by(count, seat => Delegate.all[(banquet + 5 * course + seat) % Delegate.all.size])
+}
+
+pub fn moods(complaint: Complaint?, count: Size) -> List<Mood> {
+  objection = complaint else return List.filled(count, Mood.content)
+  List.filled_by(count, seat => {
+    if seat == objection.slighted {
+      Mood.furious
+    } else if seat == objection.favored {
+      :smug
+    } else {
+      :watchful
+    }
+  })
 }

@@ -1,6 +1,8 @@
 // Steps that the page tests share.
-import test_tabs { BrowserTab, css }
+import json
+import test_tabs { BrowserTab, css, open_blank_tab }
 import ./geometry/point { Point }
+import ./rules/ledger { Ledger, Placement }
 
 pub fn put(tab: BrowserTab, place: Point) {
   tab.point_at(css(".playable"), place.x, place.y)
@@ -17,4 +19,35 @@ pub fn position(tab: BrowserTab, selector: Str) -> Point {
 
 pub fn is_at(tab: BrowserTab, selector: Str, x: F64, y: F64) -> Bool {
   position(tab, selector).distance(Point { x, y }) < 1.0
+}
+
+// A way to play banquet 1. What the page should say about each was worked out separately, from the
+// tables' corners.
+pub const moves: List<Point> = [
+  Point { x: 528.5, y: 337.0 },  // The runner goes to the simple middle.
+  Point { x: 400.0, y: 300.0 },  // The teapot goes most of the way there.
+  Point { x: 540.0, y: 345.0 },  // The cloth is nearly right.
+  Point { x: 359.6, y: 290.8 },  // The corner is close.
+  Point { x: 334.0, y: 271.3 },  // The sugar is far out, away from the middle.
+  Point { x: 410.0, y: 280.0 },  // The cake is nearly right.
+  Point { x: 576.5, y: 465.5 },  // The candle's ribbon goes to the simple middle.
+  Point { x: 618.7, y: 423.6 },  // The border is nearly right.
+]
+
+// Opens banquet 1 with this many of those moves already saved.
+pub fn resumed(served: Int, address: Str = "/?banquet=1") -> BrowserTab {
+  var book = Ledger()
+  for course, place in moves[..served] {
+    book.serve(1, course, Placement { x: place.x, y: place.y })
+  }
+
+  tab = open_blank_tab()
+  tab.store(:local, "ledger", json.encode(book))
+  tab.visit(address)
+  tab
+}
+
+pub fn serve(tab: BrowserTab, place: Point) {
+  put(tab, place)
+  tab.press("enter")
 }

@@ -5,7 +5,7 @@ import ./layout { Layout }
 // A piece starts out of the way, so that it suggests neither the answer nor the middle.
 pub fn start(layout: Layout) -> Point {
   track = layout.track else return layout.table.inset(42.0).corner(1)
-  layout.allowed(track.from)
+  track.trimmed(28.0).from
 }
 
 // On a track, the piece takes a whole step toward whichever end lies more in the step's direction.

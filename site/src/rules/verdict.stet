@@ -22,6 +22,11 @@ pub type Verdict {
   claim @complaint == complaint.complaint(@readings, @kind.wish)
   claim @points == score.points(@miss)
 
+// The figure that a guest is shown, as in "214 cm".
+pub fn Verdict.figure(self, seat: Int) -> Text {
+  @gauges[seat].unit().show(complaint.marks(@readings[seat]))
+}
+
 // The place is brought onto the table first, since a saved one may have been changed by hand.
 pub fn judge(puzzle: Puzzle, place: Point) -> Verdict {
   claim result.kind == puzzle.kind

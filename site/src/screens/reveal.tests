@@ -1,0 +1,129 @@
+import test_tabs { BrowserTab, css }
+import ../geometry/point { Point }
+import ../playing { is_at, moves, resumed, serve }
+
+with test_tabs
+
+// Serves one course of banquet 1, and goes on to its verdict.
+fn verdict_of(course: Int) -> BrowserTab {
+  tab = resumed(course)
+  serve(tab, moves[course])
+  tab
+}
+
+data Expected { points: Str, miss: Str, sight: Str, figures: List<Text>, speaker: Str, says: Str }
+
+const expected: List<Expected> = [
+  Expected {
+    points: "13",
+    miss: "64",
+    sight: "Taken for the middle",
+    figures: ["234 cm", "267 cm"],
+    speaker: "Baroness Owl",
+    says: "33 cm less room than Admiral Walrus",
+  },
+  Expected {
+    points: "14",
+    miss: "61",
+    sight: "Taken for the middle",
+    figures: ["215 cm", "213 cm", "324 cm"],
+    speaker: "Admiral Walrus",
+    says: "111 cm further for my tea than Baroness Owl",
+  },
+  Expected {
+    points: "89",
+    miss: "9",
+    sight: "Seen truly",
+    figures: ["0 cm", "14 cm", "12 cm"],
+    speaker: "Ambassador Fox",
+    says: "up to Countess Cat, and I am left 14 cm",
+  },
+  Expected {
+    points: "48",
+    miss: "26",
+    sight: "Close",
+    figures: ["29.3°", "36.8°"],
+    speaker: "Marshal Badger",
+    says: "Countess Cat has 7.5° more",
+  },
+  Expected {
+    points: "9",
+    miss: "80",
+    sight: "Astray",
+    figures: ["321 cm", "371 cm"],
+    speaker: "Marshal Badger",
+    says: "50 cm closer to Consul Hare",
+  },
+  Expected {
+    points: "93",
+    miss: "7",
+    sight: "Seen truly",
+    figures: ["117.2°", "121.9°", "120.9°"],
+    speaker: "Admiral Walrus",
+    says: "4.7° thinner than the one for Consul Hare",
+  },
+  Expected {
+    points: "7",
+    miss: "90",
+    sight: "Taken for the middle",
+    figures: ["75.1°", "104.9°"],
+    speaker: "Baroness Owl",
+    says: "Admiral Walrus has 29.8° more",
+  },
+  Expected {
+    points: "84",
+    miss: "11",
+    sight: "Seen truly",
+    figures: ["48.5%", "51.5%"],
+    speaker: "Ambassador Fox",
+    says: "Baroness Owl gets more than I do, by 3.0%",
+  },
+]
+
+test "each course's figures, points and complaint are the ones worked out by hand" {
+  course = each(0..8)
+  (tab, want) = (verdict_of(course), expected[course])
+  expect tab.texts(css(".points")) == ["{want.points} / 100"]
+  expect tab.texts(css(".miss")) == ["{want.miss} cm from the fair spot"]
+  expect tab.texts(css(".sight")) == [want.sight]
+  expect tab.texts(css(".figures b")) == want.figures
+    and tab.texts(css(".place-card")) == want.figures
+  expect tab.texts(css("figcaption")) == [want.speaker]
+    and tab.has_text(css("blockquote"), want.says)
+  expect tab.has_text(css(".slighted"), want.speaker)
+  expect tab.name_of(css(".guest.furious")) == "{want.speaker}, furious"
+}
+
+test "the table shows the piece, the fair spot, the middle and a tape to each chair" {
+  tab = verdict_of(1)
+  expect is_at(tab, ".piece", 400.0, 300.0)
+  expect is_at(tab, ".stage > svg .fair", 374.8, 355.5)
+  expect is_at(tab, ".stage > svg .middle", 430.4, 298.8)
+  expect tab.count(css(".tape")) == 3 and tab.texts(css(".outcry")) == ["Mutiny!"]
+}
+
+test "the cloth stays folded until it's served, and then reaches the nearest edge" {
+  tab = resumed(2)
+  playing.put(tab, moves[2])
+  expect tab.attribute(css(".cloth"), "r") == "24"
+  tab.press("enter")
+  expect (tab.attribute(css(".cloth"), "r")?.to_float() else 0.0).is_near(141.15, 0.1)
+}
+
+test "putting it right contents every guest, but doesn't change the points" {
+  tab = verdict_of(1)
+  tab.click("Put it right")
+  expect is_at(tab, ".piece", 374.8, 355.5)
+  expect tab.texts(css(".figures b")) == ["266 cm", "266 cm", "266 cm"]
+  expect tab.count(css(".guest.content")) == 3 and tab.count(css(".outcry")) == 0
+  expect tab.texts(css(".points")) == ["14 / 100"]
+  tab.click("Put it right")
+  expect is_at(tab, ".piece", 400.0, 300.0) and tab.count(css(".outcry")) == 1
+}
+
+test "nobody objects to a perfect placement" {
+  tab = resumed(1)
+  serve(tab, Point { x: 374.8, y: 355.5 })
+  expect tab.texts(css(".points")) == ["100 / 100"]
+  expect tab.texts(css("figcaption")) == ["All the delegates"]
+}
