@@ -32,6 +32,8 @@ body {
 .hall :is(h1, h2, h3, p) { margin-block: 0 }
 
 .eyebrow { color: var(--faded-ink); font-size: 0.72rem; letter-spacing: 0.09em; text-transform: uppercase }
+.hall button:not(.primary) { border: 1px solid #c4b088; background: #fffaf0; color: var(--ink) }
+.hall button:not(.primary):is(:hover, [aria-pressed="true"]) { background: var(--gold) }
 .onward { width: 100%; min-height: 2.8rem; font-size: 1.05rem }
 
 /* A course has the table on the left, and a menu card beside it. */

@@ -15,5 +15,8 @@ live number = requested() else @today
 fn requested() -> Number? { Number.of(try (try router.query("banquet")).to_int()) }
 
 view Page() {
-  <div class="hall light"><Sitting key={@number} number={@number}/></div>
+  // A held Enter would otherwise serve a course, and then rush past its verdict.
+  <div class="hall light" on.keydown.enter={if event.repeat { event.prevent_default() }}>
+    <Sitting key={@number} number={@number}/>
+  </div>
 }

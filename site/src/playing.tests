@@ -47,7 +47,9 @@ pub fn resumed(served: Int, address: Str = "/?banquet=1") -> BrowserTab {
   tab
 }
 
+// Serves a course, and goes straight to its verdict.
 pub fn serve(tab: BrowserTab, place: Point) {
   put(tab, place)
   tab.press("enter")
+  tab.click("Skip to the verdict")
 }

@@ -13,7 +13,7 @@ path, circle { stroke-linecap: round; stroke-linejoin: round }
 
 .cloth { fill: #a82f41; fill-opacity: 0.85; stroke: #fffaf0; stroke-width: 1.5 }
 .lace { fill: none; stroke: #fffaf0; stroke-width: 3; stroke-dasharray: 0 7; opacity: 0.8 }
-.cloth, circle.lace { transition: r 0.6s ease-out }
+.cloth, circle.lace { animation: unfold 0.7s ease-out }
 
 .icing { fill: #f4a9bb }
 .cream { fill: none; stroke: #fffaf0; stroke-width: 5; stroke-dasharray: 0 7.85 }
@@ -29,3 +29,7 @@ path, circle { stroke-linecap: round; stroke-linejoin: round }
 
 .runner { stroke: #a82f41; stroke-width: 56; opacity: 0.85 }
 .hem, .guests-edge { stroke: #fffaf0; stroke-width: 3.5 }
+
+@keyframes unfold {
+  from { r: 20px }
+}

@@ -27,6 +27,13 @@ pub fn Stroke.at(self, fraction: F64) -> Point {
   }
 }
 
+pub fn Stroke.length(self) -> F64 {
+  match self {
+    :arc(arc) => arc.circle.radius * arc.sweep.abs()
+    :line(line) => line.length()
+  }
+}
+
 // The shorter arc between two points of a circle.
 pub fn arc(center: Point, from: Point, to: Point) -> Stroke {
   ring = circle.through(center, from)

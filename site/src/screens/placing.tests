@@ -8,6 +8,7 @@ fn at_the_teapot() -> BrowserTab {
   tab = open_tab("/?banquet=1")
   put(tab, Point { x: 500.0, y: 280.0 })
   tab.click("Lay the runner")
+  tab.click("Skip to the verdict")
   tab.click("Next course")
   tab
 }

@@ -18,7 +18,7 @@ pub view Objection(course: Course, verdict: Verdict) {
   if verdict.complaint is some(complaint) {
     speaker = course.guests[complaint.slighted]
     gap = verdict.gauges[complaint.slighted].unit().show(complaint.gap)
-    <figure class="objection">
+    <figure class="objection" id="objection">
       <Cameo who={speaker} mood={:furious}/>
       <blockquote>
         "“{words.grievance(verdict.kind, gap, course.guests[complaint.favored].title)}”"
@@ -26,7 +26,7 @@ pub view Objection(course: Course, verdict: Verdict) {
       <figcaption>{speaker.title}</figcaption>
     </figure>
   } else {
-    <figure class="objection">
+    <figure class="objection" id="objection">
       <Cameo who={course.guests[0]} mood={:content}/>
       <blockquote>
         "“We have measured it twice, and regret that we find nothing to object to.”"

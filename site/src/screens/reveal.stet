@@ -1,69 +1,119 @@
-// The screen that follows a placement.
+// The screen that follows a placement. The construction draws itself, and then comes the verdict.
 import ../art/findings { FairMark, Legend, Measurement, MiddleMark, Outcry, PlaceCard }
+import ../art/instruments { Drawing, Framed }
 import ../art/scene { Scene }
 import ../art/tableware { Setting }
-import ../cast
+import ../cast { Mood }
+import ../motion
+import ../rules/drafting { Construction }
 import ../rules/room
+import ../rules/timeline { Camera, Timeline }
 import ../rules/verdict { Verdict }
 import ../words
 import ./course { Course, Heading }
 import ./report { Figures, Objection, Score }
 
 pub view Reveal(course: Course, judged: Verdict, onward: Str, on.done) {
-  var is_put_right = false
-
   live layout = course.puzzle.layout
   live wording = words.about(course.puzzle.kind)
+  live construction = course.puzzle.construction()
+  live timeline = Timeline(@construction)
+
+  var time = motion.starting_time(@timeline)
+  var is_put_right = false
+
+  live is_drawing = @time < @timeline.length()
   live shown = if @is_put_right { verdict.judge(course.puzzle, @layout.answer) } else { judged }
+  live moods = if @is_drawing {
+    course.guests.map(_ => Mood.watchful)
+  } else {
+    cast.moods(@shown.complaint, course.guests.size)
+  }
+
+  fn draw_again() {
+    @time = 0.0
+    @is_put_right = false
+  }
 
   <main class="course">
     <div class="stage">
       <svg viewBox="0 0 {room.width} {room.height}" role="group" aria-label="The table">
-        <MeasuredTable course={course} shown={@shown}/>
+        <Framed camera={if @is_drawing { @timeline.camera() } else { Camera {} }}>
+          <Scene layout={@layout} guests={course.guests} moods={@moods} watching={@shown.piece}>
+            if not @is_drawing { <Measurements course={course} shown={@shown}/> }
+            <g class="setting" class.dimmed={@is_drawing}>
+              <Setting layout={@layout} piece={@shown.piece} is_served={true}/>
+            </g>
+            <Drawing timeline={@timeline} time={edit @time}/>
+            if not @is_drawing { <Labels course={course} shown={@shown}/> }
+            if @time >= @timeline.last_stroke_ends { <FairMark at={@layout.answer}/> }
+          </Scene>
+        </Framed>
       </svg>
-      <Legend></Legend>
+      <div class="key" class.waiting={@is_drawing}><Legend></Legend></div>
     </div>
     <div class="menu-card">
-      <Heading course={course}>
-        <p class="moral">
-          "The fair spot is {@wording.answer}. The simple middle is {@wording.middle}."
-        </p>
-      </Heading>
-      <section class="notes">
-        <Score verdict={judged}/>
-        <Objection course={course} verdict={@shown}/>
-        <Figures course={course} verdict={@shown}/>
-        <div class="second-looks">
-          <button aria-pressed={@is_put_right} on.click={@is_put_right = not @is_put_right}>
-            "Put it right"
-          </button>
-        </div>
-        <button class="primary onward" autofocus on.click={on.done()}>{onward}</button>
-      </section>
+      <Heading course={course}><p class="instruction">{@wording.instruction}</p></Heading>
+      if @is_drawing {
+        <section class="notes">
+          <Stages construction={@construction} current={@timeline.stage(@time)}/>
+          <Onward label="Skip to the verdict" on.press={@time = @timeline.length()}/>
+        </section>
+      } else {
+        <section class="notes">
+          <Score verdict={judged}/>
+          <Objection course={course} verdict={@shown}/>
+          <Figures course={course} verdict={@shown}/>
+          <p class="moral">
+            "The fair spot is {@wording.answer}. The simple middle is {@wording.middle}."
+          </p>
+          <div class="second-looks">
+            <button aria-pressed={@is_put_right} on.click={@is_put_right = not @is_put_right}>
+              "Put it right"
+            </button>
+            <button on.click={draw_again()}>"Draw it again"</button>
+          </div>
+          <Onward label={onward} class="primary" aria-describedby="objection" on.press={on.done()}/>
+        </section>
+      }
     </div>
   </main>
 }
 
-view MeasuredTable(course: Course, shown: Verdict) {
+// One of these may appear under the pointer, so the second half of a double click doesn't count.
+view Onward(label: Str, on.press, ...button) {
+  <button class="onward" autofocus on.click={if event.click_count <= 1 { on.press() }} ...>
+    {label}
+  </button>
+}
+
+view Stages(construction: Construction, current: Int) {
+  <div>
+    <p class="eyebrow">"By compass and straightedge"</p>
+    <ol class="stages">
+      for i, stage in construction.stages key i {
+        <li aria-current={if i == current { "step" }}>
+          {stage.caption}
+        </li>
+      }
+    </ol>
+  </div>
+}
+
+view Measurements(course: Course, shown: Verdict) {
+  for seat, gauge in shown.gauges key seat {
+    <Measurement gauge={gauge} who={course.guests[seat]}/>
+  }
+}
+
+view Labels(course: Course, shown: Verdict) {
   live layout = course.puzzle.layout
 
-  <Scene
-    layout={@layout}
-    guests={course.guests}
-    moods={cast.moods(shown.complaint, course.guests.size)}
-    watching={shown.piece}
-  >
-    for seat, gauge in shown.gauges key seat {
-      <Measurement gauge={gauge} who={course.guests[seat]}/>
-    }
-    <Setting layout={@layout} piece={shown.piece} is_served={true}/>
-    for i, seat in @layout.seats key i {
-      <PlaceCard seat={seat} who={course.guests[i]} figure={shown.figure(i)}/>
-    }
-    <MiddleMark at={@layout.middle}/>
-    <FairMark at={@layout.answer}/>
-    if shown.complaint?.slighted is some(seat) {
-      <Outcry seat={@layout.seats[seat]} who={course.guests[seat]}/>
-    }
-  </Scene>
+  for i, seat in @layout.seats key i {
+    <PlaceCard seat={seat} who={course.guests[i]} figure={shown.figure(i)}/>
+  }
+  <MiddleMark at={@layout.middle}/>
+  if shown.complaint?.slighted is some(seat) {
+    <Outcry seat={@layout.seats[seat]} who={course.guests[seat]}/>
+  }
 }

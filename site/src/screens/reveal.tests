@@ -1,6 +1,6 @@
-import test_tabs { BrowserTab, css }
+import test_tabs { BrowserTab, becomes_true, css, wait }
 import ../geometry/point { Point }
-import ../playing { is_at, moves, resumed, serve }
+import ../playing { is_at, moves, put, resumed, serve }
 
 with test_tabs
 
@@ -81,6 +81,7 @@ const expected: List<Expected> = [
 ]
 
 test "each course's figures, points and complaint are the ones worked out by hand" {
+  set_time_limit(2m)
   course = each(0..8)
   (tab, want) = (verdict_of(course), expected[course])
   expect tab.texts(css(".points")) == ["{want.points} / 100"]
@@ -104,7 +105,7 @@ test "the table shows the piece, the fair spot, the middle and a tape to each ch
 
 test "the cloth stays folded until it's served, and then reaches the nearest edge" {
   tab = resumed(2)
-  playing.put(tab, moves[2])
+  put(tab, moves[2])
   expect tab.attribute(css(".cloth"), "r") == "24"
   tab.press("enter")
   expect (tab.attribute(css(".cloth"), "r")?.to_float() else 0.0).is_near(141.15, 0.1)
@@ -126,4 +127,52 @@ test "nobody objects to a perfect placement" {
   serve(tab, Point { x: 374.8, y: 355.5 })
   expect tab.texts(css(".points")) == ["100 / 100"]
   expect tab.texts(css("figcaption")) == ["All the delegates"]
+}
+
+fn pouring() -> BrowserTab {
+  tab = resumed(1)
+  put(tab, moves[1])
+  tab.click("Pour the tea")
+  tab
+}
+
+test "the construction draws itself stroke by stroke, and only then does anyone object" {
+  tab = pouring()
+  expect tab.count(css(".stroke")) == 0
+  wait(1s)
+  expect tab.count(css(".stroke")) == 1 and tab.count(css(".compass")) == 1
+  expect tab.has_text(css("[aria-current=step]"), "Equal arcs from two chairs")
+  expect tab.count(css(".guest.furious")) == 0 and tab.count(css(".stage > svg .fair")) == 0
+  expect becomes_true(3s, () => tab.count(css(".straightedge")) == 1)
+  expect becomes_true(9s, () => tab.is_visible("Next course"))
+  expect tab.count(css(".stroke")) == 7 and tab.count(css(".ruled")) == 2
+  expect tab.count(css(".guest.furious")) == 1 and tab.count(css(".compass")) == 0
+}
+
+test "drawing it again starts from a blank table, with the piece where the player left it" {
+  tab = verdict_of(1)
+  tab.click("Put it right")
+  tab.click("Draw it again")
+  expect tab.count(css(".stroke")) == 0 and is_at(tab, ".piece", 400.0, 300.0)
+  expect becomes_true(12s, () => tab.is_visible("Next course"))
+  expect tab.texts(css(".points")) == ["14 / 100"]
+}
+
+test "neither a double click nor a held Enter rushes past the verdict" {
+  tab = pouring()
+  tab.double_click("Skip to the verdict")
+  expect tab.is_visible("Next course")
+  tab.click("Draw it again")
+  tab.key_down("enter")
+  for _ in 0..3 { tab.key_repeat("enter") }
+  tab.key_up("enter")
+  expect tab.is_focused("Next course")
+}
+
+test "someone who prefers less motion gets the finished drawing at once" {
+  tab = resumed(1)
+  tab.set_reduced_motion(true)
+  put(tab, moves[1])
+  tab.click("Pour the tea")
+  expect tab.is_visible("Next course") and tab.count(css(".stroke")) == 7
 }
