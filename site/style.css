@@ -28,12 +28,12 @@ body {
   * { animation: none !important; transition: none !important }
 }
 
-.hall { display: grid; grid-template-rows: auto 1fr; min-height: 100dvh; background: none; color: var(--chalk) }
+.hall { display: grid; grid-template-rows: auto 1fr; min-height: 100dvh; overflow: clip; background: none; color: var(--chalk) }
 .hall :is(h1, h2, h3, p) { margin-block: 0 }
 
 .eyebrow { color: var(--faded-ink); font-size: 0.72rem; letter-spacing: 0.09em; text-transform: uppercase }
-.hall button:not(.primary) { border: 1px solid #c4b088; background: #fffaf0; color: var(--ink) }
-.hall button:not(.primary):is(:hover, [aria-pressed="true"]) { background: var(--gold) }
+.hall :is(button, .button):not(.primary) { border: 1px solid #c4b088; background: #fffaf0; color: var(--ink) }
+.hall :is(button, .button):not(.primary):is(:hover, [aria-pressed="true"]) { background: var(--gold) }
 .onward { width: 100%; min-height: 2.8rem; font-size: 1.05rem }
 
 /* A course has the table on the left, and a menu card beside it. */
@@ -70,6 +70,7 @@ body {
   .course { grid-template-columns: minmax(0, 36rem); gap: 0.6rem; align-content: start; padding: 0 0.6rem 1rem }
   .course .stage { order: 1; overflow: clip; margin-inline: -0.6rem; padding-block: 0.4rem }
   .course .menu-card { display: contents }
+  .course .onward { position: sticky; bottom: 0.6rem }
   .brief, .notes { padding: 0.8rem 1rem; border-radius: 3px; background: var(--paper); z-index: 1 }
   .brief h1 { font-size: 1.5rem }
   .instruction { font-size: 0.95rem }

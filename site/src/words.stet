@@ -114,3 +114,12 @@ pub table sight_label(sight: Sight) -> Str {
   :middling => "Taken for the middle"
   :astray   => "Astray"
 }
+
+// The post that a banquet's total, out of 800, has earned.
+pub table rank(total: Int) -> Str {
+  720..=800 => "Grand Master of Ceremonies"
+  600..=719 => "Chief of Protocol"
+  450..=599 => "Trusted Steward"
+  300..=449 => "Nervous Footman"
+  else      => "Cause of the War"
+}

@@ -54,7 +54,7 @@ pub view MiddleMark(at: Point) {
 }
 
 // Says what the two marks are.
-pub view Legend(children: view()) {
+pub view Legend() {
   <p class="legend">
     <span>
       <svg viewBox="-15 -15 30 30" aria-hidden="true"><FairMark at={Point {}}/></svg>"The fair spot"
@@ -63,7 +63,6 @@ pub view Legend(children: view()) {
       <svg viewBox="-15 -15 30 30" aria-hidden="true"><MiddleMark at={Point {}}/></svg>
       "The simple middle"
     </span>
-    children()
   </p>
 }
 

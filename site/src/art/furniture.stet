@@ -16,7 +16,6 @@ pub view Tabletop(table: Polygon) {
         d="M 0 10 q 65 -12 130 0 t 130 0 M 0 27 q 65 -17 130 0 t 130 0 M 0 39 q 65 -8 130 0 t 130 0 M 0 62 q 65 9 130 0 t 130 0 M 0 80 q 65 14 130 0 t 130 0"
       />
     </pattern>
-    <clipPath id="tabletop"><path d={@top}/></clipPath>
   </defs>
   <path class="shadow" d={@top}/>
   <path class="wood" d={@top}/>

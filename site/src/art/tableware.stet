@@ -1,5 +1,6 @@
 // The things on the table: those that are fixed, and the piece that the player moves.
 import ../geometry/point { Point }
+import ../geometry/polygon { Polygon }
 import ../geometry/segment { Segment }
 import ../rules/layout { Layout }
 import ./svg
@@ -29,7 +30,7 @@ pub view Setting(layout: Layout, piece: Point, is_served: Bool) {
     }
     :runner(pin, edge, _) => {
       <path class="guests-edge" d={svg.along(edge)}/>
-      <Runner hem={Segment { from: pin, to: piece }}/>
+      <Runner hem={Segment { from: pin, to: piece }} table={layout.table}/>
     }
     :border(top) => <Ribbon from={top.corner(0)} to={piece}/>
   }
@@ -108,9 +109,10 @@ view Ribbon(from: Point, to: Point) {
 }
 
 // The runner lies on the side of its hem that's away from the guests.
-view Runner(hem: Segment) {
+view Runner(hem: Segment, table: Polygon) {
   live long = hem.trimmed(-300.0)
 
+  <clipPath id="tabletop"><path d={svg.outline(table.corners)}/></clipPath>
   <g clip-path="url(#tabletop)">
     <path class="runner" d={svg.along(@long.moved(hem.inward() * 28.0))}/>
     <path class="lace" d={svg.along(@long.moved(hem.inward() * 46.0))}/>

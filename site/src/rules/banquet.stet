@@ -4,11 +4,13 @@ import time
 import ../geometry/point { Point }
 import ./figure { Kind }
 import ./puzzle { Puzzle }
+import ./score { Sight }
 import ./verdict { Verdict }
 
 // There are few enough that a number is easy to pass on, and that a test can deal them all.
 pub const last_number = 9999
 pub const course_count = 8
+pub const best_total = course_count * score.full_marks
 
 const first_day = time.Date { year: 2027, month: 1, day: 1 }
 
@@ -38,7 +40,20 @@ pub fn Banquet.verdicts(self, places: [Point]) -> List<Verdict> {
   List.filled_by(places.size, i => verdict.judge(@courses[i], places[i]))
 }
 
-pub fn total(verdicts: [Verdict]) -> Int { verdicts.sum(judged => judged.points) }
+pub fn total(verdicts: [Verdict]) -> Int {
+  claim 0 <= result <= score.full_marks * verdicts.size
+
+  verdicts.sum(judged => judged.points)
+}
+
+// The tasks that the player saw in this way.
+pub fn kinds_seen(verdicts: [Verdict], sight: Sight) -> List<Kind> {
+  claim every kind: Kind {
+    result.has(kind) == any judged in verdicts { judged.kind == kind and judged.sight == sight }
+  }
+
+  verdicts.filter(judged => judged.sight == sight).map(judged => judged.kind)
+}
 
 // Everyone who plays on the same date gets the same banquet.
 pub fn of_the_day(day: time.Date) -> Number {

@@ -13,7 +13,7 @@ import ../words
 import ./course { Course, Heading }
 import ./report { Figures, Objection, Score }
 
-pub view Reveal(course: Course, judged: Verdict, onward: Str, on.done) {
+pub view Reveal(course: Course, judged: Verdict, onward: Str, on.verdict, on.done) {
   live layout = course.puzzle.layout
   live wording = words.about(course.puzzle.kind)
   live construction = course.puzzle.construction()
@@ -28,6 +28,12 @@ pub view Reveal(course: Course, judged: Verdict, onward: Str, on.done) {
     course.guests.map(_ => Mood.watchful)
   } else {
     cast.moods(@shown.complaint, course.guests.size)
+  }
+
+  task announce {
+    run while not @is_drawing
+
+    on.verdict()
   }
 
   fn draw_again() {
@@ -50,7 +56,7 @@ pub view Reveal(course: Course, judged: Verdict, onward: Str, on.done) {
           </Scene>
         </Framed>
       </svg>
-      <div class="key" class.waiting={@is_drawing}><Legend></Legend></div>
+      <div class="key" class.waiting={@is_drawing}><Legend/></div>
     </div>
     <div class="menu-card">
       <Heading course={course}><p class="instruction">{@wording.instruction}</p></Heading>

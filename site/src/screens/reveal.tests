@@ -143,10 +143,12 @@ test "the construction draws itself stroke by stroke, and only then does anyone 
   expect tab.count(css(".stroke")) == 1 and tab.count(css(".compass")) == 1
   expect tab.has_text(css("[aria-current=step]"), "Equal arcs from two chairs")
   expect tab.count(css(".guest.furious")) == 0 and tab.count(css(".stage > svg .fair")) == 0
+  expect tab.texts(css(".masthead b")) == ["13 points"]
   expect becomes_true(3s, () => tab.count(css(".straightedge")) == 1)
   expect becomes_true(9s, () => tab.is_visible("Next course"))
   expect tab.count(css(".stroke")) == 7 and tab.count(css(".ruled")) == 2
   expect tab.count(css(".guest.furious")) == 1 and tab.count(css(".compass")) == 0
+  expect tab.texts(css(".masthead b")) == ["27 points"]
 }
 
 test "drawing it again starts from a blank table, with the piece where the player left it" {

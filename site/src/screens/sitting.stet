@@ -1,14 +1,19 @@
-// One banquet, from its first course to its last.
+// One banquet, from its first course to its card.
 import ../geometry/point { Point }
 import ../rules/banquet { Banquet, Number, course_count }
 import ../saved
+import ./card { Card }
 import ./course { Course }
+import ./masthead { Masthead }
 import ./placing { Placing }
 import ./reveal { Reveal }
 
 pub view Sitting(number: Number) {
-  // The course whose verdict is on show.
+  // The course whose construction or verdict is on show.
   var reviewing: Int? = none
+
+  // A course's points are kept off the masthead until its construction has been drawn.
+  var withheld: Int? = none
 
   live feast = Banquet(number)
   live verdicts = @feast.verdicts(saved.book.places(number))
@@ -17,17 +22,22 @@ pub view Sitting(number: Number) {
   fn serve(course: Int, piece: Point) {
     saved.serve(number, course, piece)
     @reviewing = course
+    @withheld = course
   }
 
+  <Masthead number={number} settled={@verdicts[..min(@withheld else @next, @next)]}/>
   if @reviewing is some(index) and @verdicts.get(index) is some(judged) {
     <Reveal
       key={index}
       course={Course(@feast, index)}
       judged={judged}
       onward={if @next < course_count { "Next course" } else { "See your card" }}
+      on.verdict={@withheld = none}
       on.done={@reviewing = none}
     />
   } else if @next < course_count {
     <Placing key={@next} course={Course(@feast, @next)} on.serve={serve(@next, value)}/>
+  } else {
+    <Card feast={@feast} verdicts={@verdicts} on.review={@reviewing = value}/>
   }
 }

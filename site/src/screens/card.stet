@@ -1,0 +1,89 @@
+// The card of results that ends a banquet.
+import ../art/findings { FairMark, Legend, MiddleMark }
+import ../art/svg
+import ../art/tableware { Setting }
+import ../geometry/point { Point }
+import ../rules/banquet { Banquet, best_total }
+import ../rules/figure { Kind }
+import ../rules/layout { Layout }
+import ../rules/room
+import ../rules/verdict { Verdict }
+import ../saved
+import ../words
+
+pub view Card(feast: Banquet, verdicts: List<Verdict>, on.review: Int) {
+  live total = banquet.total(verdicts)
+
+  <main class="results">
+    <article class="menu-card">
+      <header>
+        <div>
+          <p class="eyebrow">"For services at banquet {feast.number}, you are named"</p>
+          <h1 tabindex="-1" autofocus>{words.rank(@total)}</h1>
+        </div>
+        <p class="total"><b>"{@total}"</b>" / {best_total}"</p>
+      </header>
+      <div class="findings">
+        <Finding
+          class="keen"
+          title="You see well"
+          kinds={banquet.kinds_seen(verdicts, :keen)}
+          otherwise="Nothing came within 12 cm this time."
+        />
+        <Finding
+          class="middling"
+          title="You confuse with the simple middle"
+          kinds={banquet.kinds_seen(verdicts, :middling)}
+          otherwise="Nothing. The middle never fooled you."
+        />
+      </div>
+      <ol class="tiles">
+        for i, judged in verdicts key i {
+          <li><Tile layout={feast.courses[i].layout} judged={judged} on.click={on.review(i)}/></li>
+        }
+      </ol>
+      <footer>
+        <Legend/>
+        <a class="button primary" href="?banquet={saved.book.unopened(feast.number)}">
+          "Another banquet"
+        </a>
+      </footer>
+    </article>
+  </main>
+}
+
+view Finding(title: Str, kinds: List<Kind>, otherwise: Str, ...section) {
+  <section ...>
+    <h2>{title}</h2>
+    if kinds.is_empty() {
+      <p>{otherwise}</p>
+    } else {
+      <ul>
+        for kind in kinds key kind.name { <li>{words.about(kind).relation}</li> }
+      </ul>
+    }
+  </section>
+}
+
+view Tile(layout: Layout, judged: Verdict, on.click) {
+  live wording = words.about(judged.kind)
+
+  <button class="plain tile" title="See {@wording.title} again" on.click={on.click()}>
+    <Sketch layout={layout} piece={judged.piece}/>
+    <span class="caption">
+      <span class="relation">{@wording.relation}</span>
+      <span class="sight {judged.sight.name}">{words.sight_label(judged.sight)}</span>
+      <b class="earned">"{judged.points}"</b>
+    </span>
+  </button>
+}
+
+// The table without its guests, cropped to leave out their aisle.
+view Sketch(layout: Layout, piece: Point) {
+  <svg viewBox="50 55 {room.width - 100.0} {room.height - 110.0}" aria-hidden="true">
+    <path class="wood" d={svg.outline(layout.table.corners)}/>
+    <Setting layout={layout} piece={piece} is_served={true}/>
+    <g transform="{svg.moved_to(layout.middle)} scale(2.4)"><MiddleMark at={Point {}}/></g>
+    <g transform="{svg.moved_to(layout.answer)} scale(2.4)"><FairMark at={Point {}}/></g>
+  </svg>
+}

@@ -1,0 +1,35 @@
+import test_tabs { css }
+import ../playing { is_at, resumed }
+
+with test_tabs
+
+test "the card adds up the courses, and says which were seen and which were confused" {
+  tab = resumed(8)
+  expect tab.texts(css(".earned")) == ["13", "14", "89", "48", "9", "93", "7", "84"]
+  expect tab.texts(css(".total")) == ["357 / 800"] and tab.texts(css("h1")) == ["Nervous Footman"]
+  expect tab.texts(css(".findings .keen li"))
+    == ["The largest circle", "Three equal angles", "Equal areas"]
+  expect tab.texts(css(".findings .middling li"))
+    == ["Parallel lines", "Equally far from three points", "A right angle"]
+  expect tab.texts(css(".tile .sight"))[3..5] == ["Close", "Astray"]
+  expect is_at(tab, ".tiles li:nth-child(2) .piece", 400.0, 300.0)
+}
+
+test "a course can be seen again from the card, but not played again" {
+  tab = resumed(8)
+  tab.click(css(".tiles li:nth-child(3) button"))
+  tab.click("Skip to the verdict")
+  expect tab.texts(css("h1")) == ["The Cloth"] and tab.texts(css(".points")) == ["89 / 100"]
+  expect tab.count(css(".playable")) == 0
+  tab.click("See your card")
+  expect tab.texts(css(".total")) == ["357 / 800"]
+}
+
+test "another banquet starts from nothing, and Back returns to the card" {
+  tab = resumed(8)
+  tab.click("Another banquet")
+  expect tab.texts(css(".masthead p")) == ["Banquet 2 · 0 points"]
+    and tab.count(css(".playable")) == 1
+  tab.back()
+  expect tab.texts(css(".total")) == ["357 / 800"]
+}

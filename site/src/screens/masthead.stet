@@ -1,0 +1,22 @@
+// The bar above a banquet, which shows how far it has got.
+import ../rules/banquet { Number, course_count }
+import ../rules/verdict { Verdict }
+
+// `settled` has the verdicts that the player has been shown.
+pub view Masthead(number: Number, settled: List<Verdict>) {
+  <header class="masthead">
+    <a href="./">"A Table Without a Head"</a>
+    <ol aria-label="Points for each course">
+      for course in 0..course_count {
+        if settled.get(course) is some(judged) {
+          <li class={judged.sight.name}>"{judged.points}"</li>
+        } else {
+          <li class="unserved" aria-current={if course == settled.size { "step" }}>
+            <span class="sr-only">"Not yet served"</span>
+          </li>
+        }
+      }
+    </ol>
+    <p>"Banquet {number} · "<b>{banquet.total(settled).with_noun("point", "points")}</b></p>
+  </header>
+}

@@ -1,0 +1,67 @@
+import test_tabs { css, open_tab }
+import ../geometry/point { Point }
+import ../playing { is_at, moves, put, resumed, serve }
+
+with test_tabs
+
+test "a flawless banquet has each task once, and earns the highest post" {
+  set_time_limit(2m)
+  tab = open_tab("/?banquet=4242")
+  var titles = Set<Text>()
+  for i, course in Banquet(4242).courses {
+    titles.add(tab.texts(css("h1"))[0])
+    serve(tab, course.layout.answer)
+    tab.click(if i < 7 { "Next course" } else { "See your card" })
+  }
+
+  expect titles.size == 8 and tab.texts(css(".total")) == ["800 / 800"]
+  expect tab.is_visible("Grand Master of Ceremonies")
+  expect tab.is_visible("Nothing. The middle never fooled you.")
+}
+
+test "reloading during a construction doesn't buy a second try" {
+  tab = resumed(1)
+  put(tab, moves[1])
+  tab.click("Pour the tea")
+  tab.reload()
+  expect tab.texts(css("h1")) == ["The Cloth"]
+  expect tab.texts(css(".masthead li:not(.unserved)")) == ["13", "14"]
+}
+
+test "two tabs share a banquet, and a half-made move doesn't leak into the next course" {
+  first = resumed(1)
+  second = open_tab("/?banquet=1")
+  put(second, Point { x: 375.0, y: 355.0 })
+  serve(first, moves[1])
+  expect second.texts(css("h1")) == ["The Cloth"] and second.is_disabled("Unfold the cloth")
+}
+
+test "a tab that missed the news can't replace a placement" {
+  tab = resumed(1)
+  behind = tab.stored(:local, "ledger")
+  serve(tab, moves[1])
+  ahead = tab.stored(:local, "ledger")
+  tab.store(:local, "ledger", behind)
+  tab.reload()
+  tab.store(:local, "ledger", ahead, is_heard: false)
+  serve(tab, Point { x: 375.0, y: 355.0 })
+  expect tab.texts(css(".points")) == ["14 / 100"] and is_at(tab, ".piece", 400.0, 300.0)
+}
+
+test "the game goes on when nothing can be saved" {
+  tab = resumed(0)
+  tab.set_storage_full(true)
+  for course in 0..2 {
+    serve(tab, moves[course])
+    tab.click("Next course")
+  }
+
+  expect tab.texts(css(".masthead b")) == ["27 points"]
+}
+
+test "a ledger that can't be read is treated as empty" {
+  tab = resumed(3)
+  tab.store(:local, "ledger", "not a ledger")
+  tab.reload()
+  expect tab.texts(css("h1")) == ["The Runner"]
+}
