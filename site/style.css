@@ -18,22 +18,26 @@
   --wine: #8a2433;
 }
 
-body {
-  min-height: 100dvh;
-  background: radial-gradient(ellipse at 38% 45%, #1f4b46, var(--carpet) 55%, #0a1d1e) fixed var(--carpet);
-  color: var(--chalk);
-}
+body { background: var(--carpet) }
 
 @media (prefers-reduced-motion: reduce) {
   * { animation: none !important; transition: none !important }
 }
 
-.hall { display: grid; grid-template-rows: auto 1fr; min-height: 100dvh; overflow: clip; background: none; color: var(--chalk) }
+.hall {
+  display: grid;
+  grid-template: auto 1fr / minmax(0, 1fr);
+  min-height: 100dvh;
+  overflow: clip;
+  background: radial-gradient(ellipse at 38% 45%, #1f4b46, var(--carpet) 55%, #0a1d1e);
+  color: var(--chalk);
+}
+
 .hall :is(h1, h2, h3, p) { margin-block: 0 }
 
 .eyebrow { color: var(--faded-ink); font-size: 0.72rem; letter-spacing: 0.09em; text-transform: uppercase }
-.hall :is(button, .button):not(.primary) { border: 1px solid #c4b088; background: #fffaf0; color: var(--ink) }
-.hall :is(button, .button):not(.primary):is(:hover, [aria-pressed="true"]) { background: var(--gold) }
+.ivory { border: 1px solid #c4b088; background: #fffaf0; color: var(--ink) }
+.ivory:is(:hover, [aria-pressed="true"]) { background: var(--gold) }
 .onward { width: 100%; min-height: 2.8rem; font-size: 1.05rem }
 
 /* A course has the table on the left, and a menu card beside it. */

@@ -10,6 +10,7 @@ import ../rules/room
 import ../rules/verdict { Verdict }
 import ../saved
 import ../words
+import ./record { Record }
 
 pub view Card(feast: Banquet, verdicts: List<Verdict>, on.review: Int) {
   live total = banquet.total(verdicts)
@@ -49,6 +50,7 @@ pub view Card(feast: Banquet, verdicts: List<Verdict>, on.review: Int) {
         </a>
       </footer>
     </article>
+    <Record/>
   </main>
 }
 
@@ -68,7 +70,7 @@ view Finding(title: Str, kinds: List<Kind>, otherwise: Str, ...section) {
 view Tile(layout: Layout, judged: Verdict, on.click) {
   live wording = words.about(judged.kind)
 
-  <button class="plain tile" title="See {@wording.title} again" on.click={on.click()}>
+  <button class="plain ivory tile" title="See {@wording.title} again" on.click={on.click()}>
     <Sketch layout={layout} piece={judged.piece}/>
     <span class="caption">
       <span class="relation">{@wording.relation}</span>

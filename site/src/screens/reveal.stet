@@ -63,7 +63,7 @@ pub view Reveal(course: Course, judged: Verdict, onward: Str, on.verdict, on.don
       if @is_drawing {
         <section class="notes">
           <Stages construction={@construction} current={@timeline.stage(@time)}/>
-          <Onward label="Skip to the verdict" on.press={@time = @timeline.length()}/>
+          <Onward label="Skip to the verdict" class="ivory" on.press={@time = @timeline.length()}/>
         </section>
       } else {
         <section class="notes">
@@ -74,10 +74,10 @@ pub view Reveal(course: Course, judged: Verdict, onward: Str, on.verdict, on.don
             "The fair spot is {@wording.answer}. The simple middle is {@wording.middle}."
           </p>
           <div class="second-looks">
-            <button aria-pressed={@is_put_right} on.click={@is_put_right = not @is_put_right}>
+            <button class="ivory" aria-pressed={@is_put_right} on.click={@is_put_right = not @is_put_right}>
               "Put it right"
             </button>
-            <button on.click={draw_again()}>"Draw it again"</button>
+            <button class="ivory" on.click={draw_again()}>"Draw it again"</button>
           </div>
           <Onward label={onward} class="primary" aria-describedby="objection" on.press={on.done()}/>
         </section>

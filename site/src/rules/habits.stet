@@ -1,0 +1,42 @@
+// What the player's eye does over many banquets. One guess may be luck, but a lean that lasts
+// isn't.
+import ./banquet { Banquet }
+import ./figure { Kind }
+import ./ledger { Ledger }
+import ./verdict { Verdict }
+
+pub data Habit {
+  kind: Kind,
+  tries: Int,
+  average_points: Int,
+  times_keen: Int,
+  times_middling: Int,
+  // How much of the way to the simple middle the piece goes on average, from -100 to 100.
+  pull_percent: Int,
+}
+
+// Only whole banquets count, so that every kind of task has been tried equally often.
+pub fn finished_verdicts(book: Ledger) -> List<Verdict> {
+  numbers = book.sittings.keys().filter(number => book.is_finished(number))
+  numbers.flat_map(number => Banquet(number).verdicts(book.places(number)))
+}
+
+pub fn habits(verdicts: [Verdict]) -> List<Habit> {
+  Kind.all.filter_map(kind => habit(kind, verdicts))
+}
+
+fn habit(kind: Kind, verdicts: [Verdict]) -> Habit? {
+  tries = verdicts.filter(judged => judged.kind == kind)
+  if tries.is_empty() { return none }
+
+  // Each pull is limited, so that one wild guess can't outweigh several careful ones.
+  pull = tries.sum(judged => judged.pull.clamp(-1.0, 1.0)) / F64(tries.size)
+  Habit {
+    kind,
+    tries: tries.size,
+    average_points: (2 * banquet.total(tries) + tries.size) / (2 * tries.size),
+    times_keen: tries.count(judged => judged.sight == :keen),
+    times_middling: tries.count(judged => judged.sight == :middling),
+    pull_percent: (100.0 * pull).round().to_int_clamped(-100, 100),
+  }
+}

@@ -1,0 +1,29 @@
+import ./ledger { Placement }
+
+// Puts every piece this fraction of the way from its answer to its simple middle.
+pub fn play(edit book: Ledger, number: banquet.Number, pull: F64, courses: Int = 8) {
+  for i, course in Banquet(number).courses[..courses] {
+    place = course.layout.answer.toward(course.layout.middle, pull)
+    book.serve(number, i, Placement { x: place.x, y: place.y })
+  }
+}
+
+expect habits(finished_verdicts(Ledger())).is_empty()
+
+test "habits are averaged over the finished banquets, and leave out one that's half played" {
+  var book = Ledger()
+  for (number, pull) in [(5, 0.0), (6, 1.0), (7, 1.0)] { play(edit book, number, pull) }
+  play(edit book, 8, 0.0, courses: 7)
+
+  found = habits(finished_verdicts(book))
+  expect found.map(row => row.kind) == Kind.all.map(kind => kind)
+  for row in found {
+    expect (row.tries, row.times_keen, row.times_middling, row.pull_percent) == (3, 1, 2, 67)
+  }
+}
+
+test "a wild guess pulls no harder than the middle itself" {
+  var book = Ledger()
+  play(edit book, 1, 1.4)
+  expect habits(finished_verdicts(book)).all(row => row.pull_percent == 100)
+}

@@ -1,0 +1,60 @@
+// The player's habits over all the banquets that she has finished.
+import fields
+import extra/data_table
+import ../rules/banquet { course_count }
+import ../rules/habits
+import ../saved
+import ../words
+
+data Row { relation: Text, points: Int, keen: Int, middling: Int, pull: Int }
+Row is fields.Fields
+
+pub view Record() {
+  live verdicts = habits.finished_verdicts(saved.book)
+  live banquets = @verdicts.size / course_count
+  live rows = habits.habits(@verdicts).map(habit => Row {
+    relation: words.about(habit.kind).relation,
+    points: habit.average_points,
+    keen: habit.times_keen,
+    middling: habit.times_middling,
+    pull: habit.pull_percent,
+  })
+
+  live columns = [
+    data_table.column("relation", "Relation"),
+    data_table.column("points", "Average points"),
+    data_table.column("keen", "Seen truly", cell_class: "wide-only"),
+    data_table.column("middling", "Taken for the middle", cell_class: "wide-only"),
+    data_table.column("pull", "Pull to the middle"),
+  ]
+  live table = data_table.table(@rows, row => row.relation, @columns, default_sort: "-points")
+
+  <section class="menu-card record">
+    <h2>"Your eye, over {@banquets.with_noun("banquet", "banquets")}"</h2>
+    <p>
+      "A pull of 0% is the fair spot, and 100% is the simple middle. Below 0%, you shy away from it."
+    </p>
+    <data_table.Table table={@table} label="Your habits">
+      view cell(row, field) {
+        match field {
+          "keen" => "{row.keen} of {@banquets}"
+          "middling" => "{row.middling} of {@banquets}"
+          "pull" => <Pull percent={row.pull}/>
+          else => "{@table.cell_text(row, field)}"
+        }
+      }
+    </data_table.Table>
+  </section>
+}
+
+view Pull(percent: Int) {
+  <span class="pull">
+    <svg viewBox="-108 -10 216 20" aria-hidden="true">
+      <path class="scale" d="M -100 0 H 100"/>
+      <path class="bar" class.away={percent < 0} d="M 0 0 H {percent}"/>
+      <circle r="5.5"/>
+      <path class="cross" d="M 95 -5 l 10 10 m 0 -10 l -10 10"/>
+    </svg>
+    <span>"{percent}%"</span>
+  </span>
+}
