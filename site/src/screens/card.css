@@ -20,6 +20,7 @@ h1 { font-size: clamp(1.6rem, 5vw, 2.2rem); font-weight: 400; line-height: 1.1; 
 .wood { fill: #7b482d }
 .caption { display: grid; grid-template-columns: 1fr auto; gap: 0.15rem 0.3rem; align-items: center; justify-items: start; padding: 0.35rem 0.6rem }
 .relation { grid-column: span 2; font-size: 0.88rem; line-height: 1.2 }
+.theirs { grid-column: span 2; color: var(--faded-ink); font-size: 0.8rem }
 .earned { font-size: 1.25rem; font-weight: 400; line-height: 1 }
 
 footer { display: flex; flex-wrap: wrap; gap: 0.6rem; align-items: center; justify-content: end }

@@ -10,6 +10,7 @@ import ../rules/room
 import ../rules/verdict { Verdict }
 import ../saved
 import ../words
+import ./friend { Challenge, Comparison }
 import ./record { Record }
 
 pub view Card(feast: Banquet, verdicts: List<Verdict>, on.review: Int) {
@@ -24,6 +25,7 @@ pub view Card(feast: Banquet, verdicts: List<Verdict>, on.review: Int) {
         </div>
         <p class="total"><b>"{@total}"</b>" / {best_total}"</p>
       </header>
+      <Comparison total={@total}/>
       <div class="findings">
         <Finding
           class="keen"
@@ -40,11 +42,19 @@ pub view Card(feast: Banquet, verdicts: List<Verdict>, on.review: Int) {
       </div>
       <ol class="tiles">
         for i, judged in verdicts key i {
-          <li><Tile layout={feast.courses[i].layout} judged={judged} on.click={on.review(i)}/></li>
+          <li>
+            <Tile
+              layout={feast.courses[i].layout}
+              judged={judged}
+              theirs={friend.points?.get(i)}
+              on.click={on.review(i)}
+            />
+          </li>
         }
       </ol>
       <footer>
         <Legend/>
+        <Challenge number={feast.number} verdicts={verdicts}/>
         <a class="button primary" href="?banquet={saved.book.unopened(feast.number)}">
           "Another banquet"
         </a>
@@ -67,7 +77,7 @@ view Finding(title: Str, kinds: List<Kind>, otherwise: Str, ...section) {
   </section>
 }
 
-view Tile(layout: Layout, judged: Verdict, on.click) {
+view Tile(layout: Layout, judged: Verdict, theirs: Int?, on.click) {
   live wording = words.about(judged.kind)
 
   <button class="plain ivory tile" title="See {@wording.title} again" on.click={on.click()}>
@@ -76,6 +86,7 @@ view Tile(layout: Layout, judged: Verdict, on.click) {
       <span class="relation">{@wording.relation}</span>
       <span class="sight {judged.sight.name}">{words.sight_label(judged.sight)}</span>
       <b class="earned">"{judged.points}"</b>
+      if theirs is some(points) { <small class="theirs">"Your friend: {points}"</small> }
     </span>
   </button>
 }

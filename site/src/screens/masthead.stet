@@ -1,6 +1,7 @@
 // The bar above a banquet, which shows how far it has got.
 import ../rules/banquet { Number, course_count }
 import ../rules/verdict { Verdict }
+import ./friend
 
 // `settled` has the verdicts that the player has been shown.
 pub view Masthead(number: Number, settled: List<Verdict>) {
@@ -17,6 +18,9 @@ pub view Masthead(number: Number, settled: List<Verdict>) {
         }
       }
     </ol>
-    <p>"Banquet {number} · "<b>{banquet.total(settled).with_noun("point", "points")}</b></p>
+    <p>
+      "Banquet {number} · "<b>{banquet.total(settled).with_noun("point", "points")}</b>
+      if friend.points is some(theirs) { " · {theirs.sum()} to beat" }
+    </p>
   </header>
 }

@@ -74,7 +74,11 @@ pub view Reveal(course: Course, judged: Verdict, onward: Str, on.verdict, on.don
             "The fair spot is {@wording.answer}. The simple middle is {@wording.middle}."
           </p>
           <div class="second-looks">
-            <button class="ivory" aria-pressed={@is_put_right} on.click={@is_put_right = not @is_put_right}>
+            <button
+              class="ivory"
+              aria-pressed={@is_put_right}
+              on.click={@is_put_right = not @is_put_right}
+            >
               "Put it right"
             </button>
             <button class="ivory" on.click={draw_again()}>"Draw it again"</button>
