@@ -1,22 +1,23 @@
-import locale
+// A game in which the player lays a table by eye. The address says which banquet she's at.
 import router
 import site
-import time
 import ./rules/banquet { Number }
+import ./screens/invitation { Invitation }
 import ./screens/sitting { Sitting }
 
 // The page works in any folder of a site, since all of its addresses are query strings.
 const config = site.Config { base: "./" }
 
-var today = banquet.of_the_day(locale.local_date(Clock.now()) else time.date(Clock.now()))
-
-live number = requested() else @today
-
-fn requested() -> Number? { Number.of(try (try router.query("banquet")).to_int()) }
+live requested = router.query("banquet")
+live number = Number.of(@requested?.to_int() else 0)
 
 view Page() {
   // A held Enter would otherwise serve a course, and then rush past its verdict.
   <div class="hall light" on.keydown.enter={if event.repeat { event.prevent_default() }}>
-    <Sitting key={@number} number={@number}/>
+    if @number is some(number) {
+      <Sitting key={number} number={number}/>
+    } else {
+      <Invitation is_lost={@requested is not none}/>
+    }
   </div>
 }

@@ -1,0 +1,73 @@
+// The first screen, which says what the game is and leads to a banquet.
+import locale
+import router
+import time
+import ../rules/banquet { Number, course_count, last_number }
+import ../saved
+import ./demonstration { Demonstration }
+
+fn todays_banquet() -> Number {
+  banquet.of_the_day(locale.local_date(Clock.now()) else time.date(Clock.now()))
+}
+
+fn welcome(served: Int) -> Str {
+  if served == 0 { return "Lay today's banquet" }
+  if served < course_count { "Return to today's banquet" } else { "See today's card" }
+}
+
+// `is_lost` means that the address asked for a banquet that doesn't exist.
+pub view Invitation(is_lost: Bool) {
+  var today = todays_banquet()
+
+  // A tab that's left open overnight moves on to the new day's banquet.
+  task watch_the_date {
+    loop {
+      await sleep(1m)
+      @today = todays_banquet()
+    }
+  }
+
+  <main class="course invitation">
+    <div class="stage"><Demonstration/></div>
+    <div class="menu-card">
+      <header class="brief">
+        <p class="eyebrow">"A game of fairness by eye"</p>
+        <h1>"A Table Without a Head"</h1>
+        <p class="instruction">
+          "The delegates will take offense at the smallest inequality, and you may not measure."
+        </p>
+      </header>
+      <section class="notes">
+        <ol>
+          <li>"Place a dish or an edge where it looks fair."</li>
+          <li>"Watch compass and straightedge find the truth."</li>
+          <li>"Hear from whoever you slighted most."</li>
+        </ol>
+        <p class="advice">"There are eight courses. The answer is never simply the middle."</p>
+        if is_lost {
+          <p class="alert warning" role="alert">
+            "That link's banquet doesn't exist. They run from 1 to {last_number}."
+          </p>
+        }
+        <a class="button primary onward" href="?banquet={@today}">
+          {welcome(saved.book.served(@today).size)}
+        </a>
+        <ByNumber today={@today}/>
+      </section>
+    </div>
+  </main>
+}
+
+view ByNumber(today: Number) {
+  var chosen: Number? = none
+
+  fn sit_down() {
+    if @chosen is some(number) { router.push("?banquet={number}") }
+  }
+
+  <form on.submit={sit_down()}>
+    <label for="number">"Today's is banquet {today}. Or choose any from 1 to {last_number}:"</label>
+    <input id="number" inputmode="numeric" autocomplete="off" required value={edit @chosen}/>
+    <button class="ivory">"Sit down"</button>
+  </form>
+}

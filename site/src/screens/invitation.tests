@@ -1,0 +1,52 @@
+import test_tabs { becomes_true, css, open_tab, role, wait }
+import ../playing { put }
+import ../rules/room
+
+with test_tabs
+
+// The tests' clock starts on 1 March, which is the 60th day of 2027.
+test "the invitation leads to today's banquet, and offers to return to it" {
+  tab = open_tab("/")
+  tab.click("Lay today's banquet")
+  expect tab.address() == "/?banquet=60"
+  put(tab, room.center)
+  tab.press("enter")
+  tab.click("A Table Without a Head")
+  tab.click("Return to today's banquet")
+  expect tab.count(css(".masthead li:not(.unserved)")) == 1 and tab.count(css(".playable")) == 1
+}
+
+test "a tab that's left open overnight offers the new day's banquet" {
+  tab = open_tab("/")
+  tab.hide()
+  wait(16h)
+  tab.show()
+  expect tab.attribute(role(:link, "Lay today's banquet"), "href") == "?banquet=61"
+}
+
+test "a banquet can be chosen by its number, but only one that exists" {
+  tab = open_tab("/")
+  for typed in ["", "0", "10000", "tea"] {
+    tab.type(css("#number"), typed)
+    tab.click("Sit down")
+    expect tab.address() == "/"
+  }
+
+  tab.type(css("#number"), "9999")
+  tab.click("Sit down")
+  expect tab.texts(css(".masthead p")) == ["Banquet 9999 · 0 points"]
+}
+
+test "a link to a banquet that doesn't exist says so" {
+  expect open_tab("/").count(role(:alert)) == 0
+  tab = open_tab("/?banquet={each("0", "10000", "tea")}")
+  expect tab.texts(role(:alert)) == ["That link's banquet doesn't exist. They run from 1 to 9999."]
+}
+
+test "the demonstration gives offense, puts it right, and goes on to another table" {
+  tab = open_tab("/")
+  tab.set_frame_rate(10)
+  expect tab.count(css(".guest.furious")) == 1 and tab.count(css(".cloth")) == 0
+  expect becomes_true(12s, () => tab.count(css(".guest.content")) == 3)
+  expect becomes_true(5s, () => tab.count(css(".cloth")) == 1)
+}
