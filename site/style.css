@@ -38,12 +38,14 @@ body { background: var(--carpet) }
 .eyebrow { color: var(--faded-ink); font-size: 0.72rem; letter-spacing: 0.09em; text-transform: uppercase }
 .ivory { border: 1px solid #c4b088; background: #fffaf0; color: var(--ink) }
 .ivory:is(:hover, [aria-pressed="true"]) { background: var(--gold) }
-.onward { width: 100%; min-height: 2.8rem; font-size: 1.05rem }
+
+/* The main button stays in view, so that giving it the focus never scrolls the table away. */
+.hall .onward { position: sticky; bottom: 0.5rem; width: 100%; min-height: 2.8rem; box-shadow: 0 0 0 0.5rem var(--paper); font-size: 1.05rem }
 
 /* A course has the table on the left, and a menu card beside it. */
 .course {
   display: grid;
-  grid-template-columns: minmax(0, calc((100dvh - 6.5rem) * 800 / 720)) 24rem;
+  grid-template-columns: minmax(0, calc((100dvh - 6.5rem) * 800 / 720)) min(24rem, 44vw);
   gap: 1.5rem;
   place-content: center;
   align-items: center;
@@ -70,15 +72,21 @@ body { background: var(--carpet) }
 .notes { display: grid; gap: 0.9rem; margin-top: 0.9rem; padding-top: 0.9rem; border-top: 1px solid var(--paper-line) }
 
 /* On a phone, the card is cut in two, and the table goes between the halves. */
-@media (max-width: 860px) {
+@media (max-width: 860px) and (orientation: portrait) {
   .course { grid-template-columns: minmax(0, 36rem); gap: 0.6rem; align-content: start; padding: 0 0.6rem 1rem }
   .course .stage { order: 1; overflow: clip; margin-inline: -0.6rem; padding-block: 0.4rem }
   .course .menu-card { display: contents }
-  .course .onward { position: sticky; bottom: 0.6rem }
   .brief, .notes { padding: 0.8rem 1rem; border-radius: 3px; background: var(--paper); z-index: 1 }
   .brief h1 { font-size: 1.5rem }
   .instruction { font-size: 0.95rem }
   .notes { order: 2; margin: 0; border: 0 }
+}
+
+/* On a phone that's on its side, the table stays put while the card scrolls. */
+@media (max-height: 560px) and (orientation: landscape) {
+  :root { --font-size: 14px }
+  .course { align-items: start }
+  .course .stage { position: sticky; top: 1rem }
 }
 
 .sight { padding: 0.1rem 0.6rem; border-radius: 1rem; background: var(--sight); color: #fff; font-size: 0.8rem; white-space: nowrap }

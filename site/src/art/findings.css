@@ -22,7 +22,7 @@ text { fill: var(--ink); font-size: 17px; font-weight: 700; text-anchor: middle;
 .legend :global(svg) { width: 1.3rem }
 
 /* The table is half the size on a phone, but its labels still have to be read. */
-@media (max-width: 560px) {
+@media (max-width: 560px), (max-height: 560px) {
   .label { scale: 1.35 }
 }
 

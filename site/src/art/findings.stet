@@ -4,12 +4,28 @@ import ../geometry/circle { Circle }
 import ../geometry/point { Point }
 import ../geometry/segment { Segment }
 import ../rules/gauge { Gauge }
-import ../rules/layout { Seat }
-import ../rules/room
+import ../rules/layout { Layout, Seat }
+import ../rules/verdict { Verdict }
+import ./bubble
 import ./furniture { head_of }
 import ./svg
 
-pub view Measurement(gauge: Gauge, who: Delegate) {
+// These go under the piece.
+pub view Measurements(guests: List<Delegate>, shown: Verdict) {
+  for seat, gauge in shown.gauges key seat { <Measurement gauge={gauge} who={guests[seat]}/> }
+}
+
+// Each guest's figure, and the outcry of the one who objects.
+pub view Reactions(layout: Layout, guests: List<Delegate>, shown: Verdict) {
+  for i, seat in layout.seats key i {
+    <PlaceCard seat={seat} who={guests[i]} figure={shown.figure(i)}/>
+  }
+  if shown.complaint?.slighted is some(seat) {
+    <Outcry layout={layout} seat={seat} who={guests[seat]}/>
+  }
+}
+
+view Measurement(gauge: Gauge, who: Delegate) {
   <g class="gauge" stroke={who.color} fill={who.color}>
     match gauge {
       :length(from, to) => <path class="tape" d={svg.line(from, to)}/>
@@ -29,8 +45,9 @@ fn sector(vertex: Point, from: Point, to: Point) -> Text {
   "{svg.arc(Circle { center: vertex, radius }, (from - vertex).angle(), sweep)} L {svg.pair(vertex)} Z"
 }
 
-pub view PlaceCard(seat: Seat, who: Delegate, figure: Str) {
-  <g transform={svg.moved_to(seat.place + seat.facing * 22.0)}>
+// A card is wider than it is tall, so it needs more room from a guest who sits at its side.
+view PlaceCard(seat: Seat, who: Delegate, figure: Str) {
+  <g transform={svg.moved_to(seat.place + seat.facing * (22.0 + 20.0 * seat.facing.x.abs()))}>
     <g class="label place-card">
       <rect x="-35" y="-13" width="70" height="26" rx="4" fill={who.color}/>
       <text>{figure}</text>
@@ -66,22 +83,9 @@ pub view Legend() {
   </p>
 }
 
-// A bubble goes above or below a guest at the side of the table, and beside one at either end.
-fn bubble_place(seat: Seat) -> Point {
-  head = head_of(seat)
-  step = if seat.facing.y.abs() > 0.8 {
-    Point { x: 122.0.copysign(-seat.facing.x), y: -seat.facing.y * 12.0 }
-  } else {
-    Point { x: -seat.facing.x * 40.0, y: 70.0.copysign(-seat.facing.y) }
-  }
-
-  place = head + step
-  Point { x: place.x.clamp(100.0, room.width - 100.0), y: place.y.clamp(24.0, room.height - 24.0) }
-}
-
-pub view Outcry(seat: Seat, who: Delegate) {
-  live place = bubble_place(seat)
-  live to_mouth = Segment { from: @place, to: head_of(seat) }
+view Outcry(layout: Layout, seat: Int, who: Delegate) {
+  live place = bubble.place(layout, seat)
+  live to_mouth = Segment { from: @place, to: head_of(layout.seats[seat]) }
   live side = @to_mouth.inward() * 13.0
 
   <g class="outcry">

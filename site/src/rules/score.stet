@@ -5,7 +5,7 @@ pub const full_marks = 100
 
 // A miss of this many centimeters earns half marks.
 const half_marks_miss = 25
-const keen_miss = 12
+pub const keen_miss = 12
 const close_miss = 30
 
 // No two places in the room are further apart than this.

@@ -7,6 +7,7 @@ import ../rules/banquet { Banquet, best_total }
 import ../rules/figure { Kind }
 import ../rules/layout { Layout }
 import ../rules/room
+import ../rules/score
 import ../rules/verdict { Verdict }
 import ../saved
 import ../words
@@ -31,7 +32,7 @@ pub view Card(feast: Banquet, verdicts: List<Verdict>, on.review: Int) {
           class="keen"
           title="You see well"
           kinds={banquet.kinds_seen(verdicts, :keen)}
-          otherwise="Nothing came within 12 cm this time."
+          otherwise="Nothing came within {score.keen_miss} cm this time."
         />
         <Finding
           class="middling"

@@ -1,6 +1,6 @@
 // A table that plays by itself: a piece at the simple middle gives offense, and is then put right.
 import random
-import ../art/findings { FairMark, Measurement, Outcry, PlaceCard }
+import ../art/findings { FairMark, Measurements, Reactions }
 import ../art/instruments { Drawing, Framed }
 import ../art/scene { Scene }
 import ../art/tableware { Setting }
@@ -56,14 +56,9 @@ view Example(sample: Puzzle, turn: Int, on.done) {
       moods={cast.moods(@shown.complaint, @guests.size)}
       watching={@shown.piece}
     >
-      for i, gauge in @shown.gauges key i { <Measurement gauge={gauge} who={@guests[i]}/> }
+      <Measurements guests={@guests} shown={@shown}/>
       <Setting layout={@layout} piece={@shown.piece} is_served={true}/>
-      for i, seat in @layout.seats key i {
-        <PlaceCard seat={seat} who={@guests[i]} figure={@shown.figure(i)}/>
-      }
-      if @shown.complaint?.slighted is some(seat) {
-        <Outcry seat={@layout.seats[seat]} who={@guests[seat]}/>
-      }
+      <Reactions layout={@layout} guests={@guests} shown={@shown}/>
       <Drawing timeline={@timeline} time={edit @time}/>
       if @time >= @timeline.last_stroke_ends { <FairMark at={@layout.answer}/> }
     </Scene>

@@ -4,15 +4,16 @@ import ../rules/verdict { Verdict }
 import ./friend
 
 // `settled` has the verdicts that the player has been shown.
-pub view Masthead(number: Number, settled: List<Verdict>) {
+pub view Masthead(number: Number, settled: List<Verdict>, current: Int) {
   <header class="masthead">
     <a href="./">"A Table Without a Head"</a>
     <ol aria-label="Points for each course">
       for course in 0..course_count {
+        step: Literal? = if course == current { "step" } else { none }
         if settled.get(course) is some(judged) {
-          <li class={judged.sight.name}>"{judged.points}"</li>
+          <li class={judged.sight.name} aria-current={step}>"{judged.points}"</li>
         } else {
-          <li class="unserved" aria-current={if course == settled.size { "step" }}>
+          <li class="unserved" aria-current={step}>
             <span class="sr-only">"Not yet served"</span>
           </li>
         }

@@ -1,5 +1,5 @@
 .playable { cursor: crosshair; touch-action: none; outline: none }
-.beacon { fill: none; stroke: var(--chalk); stroke-width: 2; stroke-dasharray: 5 7; animation: beckon 1.1s infinite alternate }
+.beacon { fill: none; stroke: var(--chalk); stroke-width: 3; stroke-dasharray: 5 7; animation: beckon 1.1s infinite alternate }
 
 .watchers ul { display: flex; gap: 0.5rem; margin: 0.6rem 0 0; padding: 0; list-style: none }
 .watchers li { display: grid; gap: 0.3rem; flex: 0 1 33%; margin: 0; justify-items: center; align-content: start; text-align: center; font-size: 0.8rem; line-height: 1.2 }
@@ -12,10 +12,10 @@
   .keys { display: none }
 }
 
-@media (max-width: 860px) {
+@media (max-width: 860px), (max-height: 560px) {
   .watchers { display: none }
 }
 
 @keyframes beckon {
-  from { opacity: 0.15 }
+  to { opacity: 0.25 }
 }

@@ -123,7 +123,7 @@ view Hint(has_moved: Bool) {
     if has_moved {
       "Adjust it for as long as you like. You serve only once."
     } else {
-      "Drag it into place, or press where it should go."
+      "Drag it to where it looks fair."
     }
   </p>
   <p class="hint keys">"The arrow keys move it, finely with Shift. Enter serves."</p>

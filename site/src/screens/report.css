@@ -14,3 +14,8 @@ li { display: flex; gap: 0.5rem; align-items: center; margin: 0 }
 li b { margin-left: auto; font-weight: inherit; font-variant-numeric: tabular-nums }
 .slighted { color: var(--wine); font-weight: 700 }
 .swatch { width: 0.75rem; height: 0.75rem; border: 1px solid #0005; border-radius: 50% }
+
+/* On a phone, only the first thing under the table is in view. */
+@media (max-width: 860px) and (orientation: portrait) {
+  .objection { order: -1 }
+}

@@ -10,9 +10,9 @@
 .stages [aria-current]::marker { font-weight: 700 }
 
 .moral { color: var(--faded-ink); font-size: 0.85rem; line-height: 1.3 }
-.second-looks { display: flex; gap: 0.5rem; margin-bottom: -0.4rem }
+.second-looks { display: flex; gap: 0.5rem }
 .second-looks button { flex: 1 }
 
-@media (max-width: 860px) {
+@media (max-width: 860px) and (orientation: portrait) {
   .key { position: static }
 }

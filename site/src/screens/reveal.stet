@@ -1,5 +1,5 @@
 // The screen that follows a placement. The construction draws itself, and then comes the verdict.
-import ../art/findings { FairMark, Legend, Measurement, MiddleMark, Outcry, PlaceCard }
+import ../art/findings { FairMark, Legend, Measurements, MiddleMark, Reactions }
 import ../art/instruments { Drawing, Framed }
 import ../art/scene { Scene }
 import ../art/tableware { Setting }
@@ -46,12 +46,15 @@ pub view Reveal(course: Course, judged: Verdict, onward: Str, on.verdict, on.don
       <svg viewBox="0 0 {room.width} {room.height}" role="group" aria-label="The table">
         <Framed camera={if @is_drawing { @timeline.camera() } else { Camera {} }}>
           <Scene layout={@layout} guests={course.guests} moods={@moods} watching={@shown.piece}>
-            if not @is_drawing { <Measurements course={course} shown={@shown}/> }
+            if not @is_drawing { <Measurements guests={course.guests} shown={@shown}/> }
             <g class="setting" class.dimmed={@is_drawing}>
               <Setting layout={@layout} piece={@shown.piece} is_served={true}/>
             </g>
             <Drawing timeline={@timeline} time={edit @time}/>
-            if not @is_drawing { <Labels course={course} shown={@shown}/> }
+            if not @is_drawing {
+              <Reactions layout={@layout} guests={course.guests} shown={@shown}/>
+              <MiddleMark at={@layout.middle}/>
+            }
             if @time >= @timeline.last_stroke_ends { <FairMark at={@layout.answer}/> }
           </Scene>
         </Framed>
@@ -108,22 +111,4 @@ view Stages(construction: Construction, current: Int) {
       }
     </ol>
   </div>
-}
-
-view Measurements(course: Course, shown: Verdict) {
-  for seat, gauge in shown.gauges key seat {
-    <Measurement gauge={gauge} who={course.guests[seat]}/>
-  }
-}
-
-view Labels(course: Course, shown: Verdict) {
-  live layout = course.puzzle.layout
-
-  for i, seat in @layout.seats key i {
-    <PlaceCard seat={seat} who={course.guests[i]} figure={shown.figure(i)}/>
-  }
-  <MiddleMark at={@layout.middle}/>
-  if shown.complaint?.slighted is some(seat) {
-    <Outcry seat={@layout.seats[seat]} who={course.guests[seat]}/>
-  }
 }

@@ -141,7 +141,7 @@ test "the construction draws itself stroke by stroke, and only then does anyone 
   expect tab.count(css(".stroke")) == 0
   wait(1s)
   expect tab.count(css(".stroke")) == 1 and tab.count(css(".compass")) == 1
-  expect tab.has_text(css("[aria-current=step]"), "Equal arcs from two chairs")
+  expect tab.has_text(css(".stages [aria-current=step]"), "Equal arcs from two chairs")
   expect tab.count(css(".guest.furious")) == 0 and tab.count(css(".stage > svg .fair")) == 0
   expect tab.texts(css(".masthead b")) == ["13 points"]
   expect becomes_true(3s, () => tab.count(css(".straightedge")) == 1)

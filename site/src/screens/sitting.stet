@@ -25,7 +25,11 @@ pub view Sitting(number: Number) {
     @withheld = course
   }
 
-  <Masthead number={number} settled={@verdicts[..min(@withheld else @next, @next)]}/>
+  <Masthead
+    number={number}
+    settled={@verdicts[..min(@withheld else @next, @next)]}
+    current={@reviewing else @next}
+  />
   if @reviewing is some(index) and @verdicts.get(index) is some(judged) {
     <Reveal
       key={index}
