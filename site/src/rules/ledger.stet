@@ -45,10 +45,11 @@ pub fn Ledger.serve(edit self, number: Number, course: Int, placement: Placement
   @sittings[number] = served + [placement]
 }
 
-// The first banquet from `start` on that hasn't been begun, or `start` if they all have.
+// The latest banquet up to `start` that hasn't been begun, or `start` if they all have. It looks
+// backward so as not to spoil the banquets of the days to come.
 pub fn Ledger.unopened(self, start: Number) -> Number {
   for step in 0..banquet.last_number {
-    number = 1 + (start - 1 + step) % banquet.last_number
+    number = 1 + (start - 1 - step).floor_mod(banquet.last_number)
     if not @sittings.has(number) { return number }
   }
 

@@ -15,7 +15,7 @@ test "a fresh banquet is one that hasn't been begun" {
   var ledger = Ledger()
   ledger.serve(9999, 0, here)
   ledger.serve(1, 0, here)
-  expect ledger.unopened(9999) == 2 and ledger.unopened(50) == 50
+  expect ledger.unopened(1) == 9998 and ledger.unopened(50) == 50
 }
 
 test "a ledger reads back, and one that was tampered with is refused" {

@@ -28,7 +28,7 @@ test "a course can be seen again from the card, but not played again" {
 test "another banquet starts from nothing, and Back returns to the card" {
   tab = resumed(8)
   tab.click("Another banquet")
-  expect tab.texts(css(".masthead p")) == ["Banquet 2 · 0 points"]
+  expect tab.texts(css(".masthead p")) == ["Banquet 9999 · 0 points"]
     and tab.count(css(".playable")) == 1
   tab.back()
   expect tab.texts(css(".total")) == ["357 / 800"]

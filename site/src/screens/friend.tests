@@ -25,5 +25,5 @@ test "the total to beat shows during play, and is left behind with the banquet" 
   expect tab.texts(css(".masthead p")) == ["Banquet 3 · 0 points · 360 to beat"]
   tab.visit("/?banquet=1&friend=10-20-30-40-50-60-70-80")
   tab.click("Another banquet")
-  expect tab.texts(css(".masthead p")) == ["Banquet 2 · 0 points"]
+  expect tab.texts(css(".masthead p")) == ["Banquet 9999 · 0 points"]
 }
