@@ -20,6 +20,16 @@ pub type Verdict {
   pub readonly pull: F64,
 }
   claim @complaint == complaint.complaint(@readings, @kind.wish)
+  // No guest has reason to think herself worse off than the one who objects.
+  claim if @complaint is some(objection) {
+    every other in @readings {
+      if @kind.wish == :more {
+        other >= @readings[objection.slighted]
+      } else {
+        other <= @readings[objection.slighted]
+      }
+    }
+  }
   claim @points == score.points(@miss)
 
 // The figure that a guest is shown, as in "214 cm".
@@ -30,6 +40,7 @@ pub fn Verdict.figure(self, seat: Int) -> Text {
 // The place is brought onto the table first, since a saved one may have been changed by hand.
 pub fn judge(puzzle: Puzzle, place: Point) -> Verdict {
   claim result.kind == puzzle.kind
+  claim result.readings == puzzle.layout.readings(result.piece)
 
   layout = puzzle.layout
   piece = layout.allowed(place)
