@@ -1,5 +1,6 @@
 import test_tabs { BrowserTab, becomes_true, css, wait }
 import ../geometry/point { Point }
+import ../geometry/segment { Segment }
 import ../playing { is_at, moves, put, resumed, serve }
 
 with test_tabs
@@ -177,4 +178,28 @@ test "someone who prefers less motion gets the finished drawing at once" {
   put(tab, moves[1])
   tab.click("Pour the tea")
   expect tab.is_visible("Next course") and tab.count(css(".stroke")) == 7
+}
+
+// Reads back a path of the form "M X Y L X Y".
+fn drawn_line(tab: BrowserTab, selector: Str) -> Segment {
+  numbers =
+    (tab.attribute(css(selector), "d") else "").words().list().filter_map(word => word.to_float())
+  [x1, y1, x2, y2] = numbers else panic("that isn't a line")
+  Segment { from: Point { x: x1, y: y1 }, to: Point { x: x2, y: y2 } }
+}
+
+test "the ruled lines cross at the fair spot, and a tape in the walrus's color runs to his chair" {
+  tab = verdict_of(1)
+  fair = Point { x: 374.8, y: 355.5 }
+  for nth in [3, 6] {
+    expect drawn_line(tab, ".stroke:nth-child({nth})").nearest(fair).distance(fair) < 0.1
+  }
+
+  tape = drawn_line(tab, ".gauge[stroke='#93cfff'] .tape")
+  expect tape.from.distance(Point { x: 357.6, y: 621.0 }) < 0.1 and tape.to.distance(moves[1]) < 0.1
+}
+
+test "the runner's hem goes from its pin to where it was left" {
+  hem = drawn_line(verdict_of(0), ".hem")
+  expect hem.from == Point { x: 202.0, y: 421.0 } and hem.to.distance(moves[0]) < 0.1
 }
