@@ -58,7 +58,13 @@ fn fortune(layout: Layout, seat: Seat, piece: Point) -> F64 {
       if (to - from).cross(piece - from) > 0.0 { angle } else { 360.0.to_radians() - angle }
     }
     :corner(top) => opening(top.a, seat.place, piece)
-    :square(candle, track) => opening(piece, candle, if side == 1 { track.to } else { track.from })
+    :square(candle, track) => {
+      if edge.from != track.to and edge.to != track.from {
+        panic("the guest isn't beside the track")
+      }
+
+      opening(piece, candle, if edge.from == track.to { track.to } else { track.from })
+    }
     :runner(pin, guests, _) => {
       (near, far) = (guests.fraction_at(pin), guests.fraction_at(piece))
       along = (guests.fraction_at(seat.place) - near) / (far - near)

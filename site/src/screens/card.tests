@@ -13,6 +13,8 @@ test "the card adds up the courses, and says which were seen and which were conf
     == ["Parallel lines", "Equally far from three points", "A right angle"]
   expect tab.texts(css(".tile .sight"))[3..5] == ["Close", "Astray"]
   expect is_at(tab, ".tiles li:nth-child(2) .piece", 400.0, 300.0)
+  expect is_at(tab, ".tiles li:nth-child(2) g:has(> .fair)", 374.8, 355.5)
+  expect is_at(tab, ".tiles li:nth-child(2) g:has(> .middle)", 430.4, 298.8)
 }
 
 test "a course can be seen again from the card, but not played again" {

@@ -1,5 +1,5 @@
 import json
-import test_tabs { css }
+import test_tabs { css, in_row }
 import ../playing { resumed }
 import ../rules/ledger { Ledger }
 
@@ -16,6 +16,10 @@ test "the record lists the best-seen relation first, with how far the middle pul
     "Equally far from two points 9 0 of 1 0 of 1 -66%",
     "A right angle 7 0 of 1 1 of 1 100%",
   ]
+}
+
+test "a pull away from the middle is drawn to the left" {
+  expect resumed(8).attribute(in_row("Half an angle", css(".bar")), "d") == "M 0 0 H -28"
 }
 
 test "a second banquet is averaged in" {

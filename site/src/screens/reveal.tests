@@ -163,6 +163,7 @@ test "drawing it again starts from a blank table, with the piece where the playe
 
 test "neither a double click nor a held Enter rushes past the verdict" {
   tab = pouring()
+  tab.resize(390, 700)  // At this size, the next button appears in the very same place.
   tab.double_click("Skip to the verdict")
   expect tab.is_visible("Next course")
   tab.click("Draw it again")
