@@ -12,8 +12,7 @@ live requested = router.query("banquet")
 live number = Number.of(@requested?.to_int() else 0)
 
 view Page() {
-  // A held Enter would otherwise serve a course, and then rush past its verdict.
-  <div class="hall light" on.keydown.enter={if event.repeat { event.prevent_default() }}>
+  <div class="hall light">
     if @number is some(number) {
       <Sitting key={number} number={number}/>
     } else {

@@ -66,7 +66,9 @@ pub view Reveal(course: Course, judged: Verdict, onward: Str, on.verdict, on.don
       if @is_drawing {
         <section class="notes">
           <Stages construction={@construction} current={@timeline.stage(@time)}/>
-          <Onward label="Skip to the verdict" class="ivory" on.press={@time = @timeline.length()}/>
+          <button class="ivory onward" autofocus on.click={@time = @timeline.length()}>
+            "Skip to the verdict"
+          </button>
         </section>
       } else {
         <section class="notes">
@@ -86,18 +88,18 @@ pub view Reveal(course: Course, judged: Verdict, onward: Str, on.verdict, on.don
             </button>
             <button class="ivory" on.click={draw_again()}>"Draw it again"</button>
           </div>
-          <Onward label={onward} class="primary" aria-describedby="objection" on.press={on.done()}/>
+          <button
+            class="primary onward"
+            autofocus
+            aria-describedby="objection"
+            on.click={on.done()}
+          >
+            {onward}
+          </button>
         </section>
       }
     </div>
   </main>
-}
-
-// One of these may appear under the pointer, so the second half of a double click doesn't count.
-view Onward(label: Str, on.press, ...button) {
-  <button class="onward" autofocus on.click={if event.click_count <= 1 { on.press() }} ...>
-    {label}
-  </button>
 }
 
 view Stages(construction: Construction, current: Int) {
