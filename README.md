@@ -69,8 +69,8 @@ or by Enter. After the verdict, **Put it right** shows the table as it should ha
 
 **The card doesn't accuse you falsely.**
 - Proved: given the distances, a piece counts as the middle only if it's nearer to that than to the
-  answer, and one that's right on the middle always does. Each of the card's two lists has exactly
-  the tasks that were judged that way.
+  answer, and one that's right on the middle, 50 cm or more away, always does. Picking out the tasks
+  for each of the card's two lists finds exactly those that were judged that way.
 - Only tested: finding those distances, the record's averages, and all that's drawn.
 
 ## The code
