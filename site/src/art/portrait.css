@@ -1,6 +1,6 @@
 path { stroke-linecap: round; stroke-linejoin: round }
 
-.cameo { width: 100%; overflow: visible }
+.cameo { width: 100%; overflow: visible; filter: drop-shadow(0 0 1px #2b1d16b0) }
 .whites { stroke: #fff; stroke-width: 11 }
 .pupils { stroke: #22150f; stroke-width: 5.5 }
 .lids, .brows, .mouth { fill: none; stroke: #2b1a14; stroke-width: 2 }
