@@ -41,6 +41,12 @@ pub fn complaint(readings: [Reading], wish: Wish) -> Complaint? {
       and gap == (marks(readings[slighted]) - marks(readings[favored])).abs()
   }
 
+  // In an exact tie, the first guest speaks, and the first of her rivals is named.
+  claim if result is some(Complaint { slighted, favored, .. }) {
+    not readings[..slighted].has(readings[slighted])
+      and not readings[..favored].has(readings[favored])
+  }
+
   // Nobody is ever heard to envy themselves, or to object to a difference of nothing.
   claim if result is some(objection) {
     objection.slighted != objection.favored and objection.gap > 0

@@ -15,6 +15,12 @@ test "of two guests who show the same figure, the one who is really worse off sp
 
 test "of two guests who tie exactly, the first speaks" {
   expect complaint([5_000_000, 9_000_000, 9_000_000], :less)?.slighted == 1
+  expect complaint([9_000_000, 5_000_000, 5_000_000], :more)?.slighted == 1
+}
+
+test "of two rivals who tie exactly, the first is named" {
+  expect complaint([9_000_000, 5_000_000, 5_000_000], :less)?.favored == 1
+  expect complaint([5_000_000, 9_000_000, 9_000_000], :more)?.favored == 1
 }
 
 expect complaint([], :more) is none
