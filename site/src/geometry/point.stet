@@ -15,9 +15,19 @@ pub fn Point.cross(self, other: Point) -> F64 { @x * other.y - @y * other.x }
 
 pub fn Point.length(self) -> F64 { @dot(self).sqrt() }
 pub fn Point.angle(self) -> F64 { @y.atan2(@x) }
-pub fn Point.distance(self, other: Point) -> F64 { (other - self).length() }
 pub fn Point.unit(self) -> Point { self / @length() }
 pub fn Point.quarter_turn(self) -> Point { Point { x: -@y, y: @x } }
+
+// What the claims mean by a distance. It shares no code with `Point.distance`.
+pub spec fn apart(a: Point, b: Point) -> F64 {
+  ((b.x - a.x) * (b.x - a.x) + (b.y - a.y) * (b.y - a.y)).sqrt()
+}
+
+pub fn Point.distance(self, other: Point) -> F64 {
+  claim identical(result, apart(self, other))
+
+  (other - self).length()
+}
 
 // The point that's this fraction of the way to `other`.
 pub fn Point.toward(self, other: Point, fraction: F64) -> Point { self + (other - self) * fraction }

@@ -36,6 +36,7 @@ pub fn Banquet.verdicts(self, places: [Point]) -> List<Verdict> {
 
   claim result.size == places.size
   claim every i, judged in result { judged.kind == @courses[i].kind }
+  claim every i, judged in result { identical(judged, verdict.judge(@courses[i], places[i])) }
 
   List.filled_by(places.size, i => verdict.judge(@courses[i], places[i]))
 }

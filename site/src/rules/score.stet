@@ -30,6 +30,8 @@ pub type Sight = keen | close | middling | astray
 // `to_middle` is from the piece to the simple middle, and `apart` is from there to the answer.
 pub fn sight(miss: Centimeters, to_middle: Centimeters, apart: Centimeters) -> Sight {
   claim (result == :keen) == (miss <= 12)
+  claim (result == :middling) == (miss > 12 and to_middle < miss and to_middle <= apart / 2)
+  claim (result == :close) == (12 < miss <= 30 and result != :middling)
 
   // Nobody is told that she chose the middle unless her piece is nearer to it than to the answer.
   claim if result == :middling { to_middle < miss }

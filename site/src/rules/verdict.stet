@@ -1,5 +1,5 @@
 // All that follows from putting a piece down.
-import ../geometry/point { Point }
+import ../geometry/point { Point, apart }
 import ./complaint { Complaint, Reading }
 import ./figure { Kind }
 import ./gauge { Gauge }
@@ -40,12 +40,25 @@ pub fn Verdict.figure(self, seat: Int) -> Text {
 // The place is brought onto the table first, since a saved one may have been changed by hand.
 pub fn judge(puzzle: Puzzle, place: Point) -> Verdict {
   claim result.kind == puzzle.kind
+  claim identical(result.piece, puzzle.layout.allowed(place))
+  claim identical(result.gauges, puzzle.layout.gauges(result.piece))
   claim result.readings == puzzle.layout.readings(result.piece)
+
+  spec answer = puzzle.layout.answer
+  spec middle = puzzle.layout.middle
+  claim F64(result.miss) == apart(result.piece, answer).round()
+  claim result.sight
+    == score.sight(result.miss, between(result.piece, middle), between(middle, answer))
+
+  // Rounding never gets a player accused of choosing the middle.
+  claim if result.sight == :middling { apart(result.piece, middle) < apart(result.piece, answer) }
 
   layout = puzzle.layout
   piece = layout.allowed(place)
   readings = layout.readings(piece)
   miss = between(piece, layout.answer)
+  to_middle = between(piece, layout.middle)
+  proof rounding_keeps_order(apart(piece, middle), apart(piece, answer), to_middle, miss)
   lure = layout.middle - layout.answer
   Verdict {
     kind: puzzle.kind,
@@ -55,11 +68,25 @@ pub fn judge(puzzle: Puzzle, place: Point) -> Verdict {
     readings,
     miss,
     points: score.points(miss),
-    sight: score.sight(miss, between(piece, layout.middle), between(layout.middle, layout.answer)),
+    sight: score.sight(miss, to_middle, between(layout.middle, layout.answer)),
     pull: (piece - layout.answer).dot(lure) / lure.dot(lure),
   }
 }
 
 fn between(a: Point, b: Point) -> Centimeters {
+  claim F64(result) == apart(a, b).round()
+
   a.distance(b).round().to_int(0, 2000) else panic("both places are in the room")
+}
+
+proof fn rounding_keeps_order(near: F64, far: F64, less: Centimeters, more: Centimeters) {
+  require F64(less) == near.round(), F64(more) == far.round()
+
+  claim if less < more { near < far }
+
+  prove 0.0 <= near.round() <= 2001.0 and 0.0 <= far.round() <= 2001.0
+  prove -1.0 <= near <= 2002.0 and -1.0 <= far <= 2002.0
+  prove if less < more { F64(less) < F64(more) }
+  prove if less < more { near < far + 1e-9 }
+  prove if far <= near { far.round() <= near.round() }
 }
