@@ -23,8 +23,19 @@ pub fn Polygon.area(self) -> F64 { @edges().sum(edge => edge.from.cross(edge.to)
 
 // The radius of the largest circle that fits round a point. It's negative if the point is outside.
 pub fn Polygon.clearance(self, point: Point) -> F64 {
+  claim every radius: F64 {
+    (result >= radius) == every i in 0..@corners.size { @edge(i).depth(point) >= radius }
+  }
+
   var least = F64.infinity()
-  for edge in @edges() { least = min(least, edge.depth(point)) }
+  for at, edge in @edges() {
+    invariant every radius: F64 {
+      radius.is_nan() or (least >= radius) == every i in 0..at { @edge(i).depth(point) >= radius }
+    }
+
+    least = min(least, edge.depth(point))
+  }
+
   least
 }
 

@@ -9,11 +9,13 @@ import ../courses/sugar
 import ../courses/teapot
 import ./drafting { Construction }
 import ./figure { Kind }
+import ./fitness
 import ./layout { Layout }
 
 // A task that's fit to be played. Only this file can make one.
 pub type Puzzle { pub readonly kind: Kind, pub readonly layout: Layout }
   claim @layout.is_sound()
+  claim fitness.is_fit(@layout)
   claim @layout.figure.kind() == @kind
 
 // Lays one table after another until one is sound.

@@ -53,6 +53,9 @@ pub fn judge(puzzle: Puzzle, place: Point) -> Verdict {
   // Rounding never gets a player accused of choosing the middle.
   claim if result.sight == :middling { apart(result.piece, middle) < apart(result.piece, answer) }
 
+  // A piece that's right on the middle is always caught, and never earns more than 20 points.
+  claim if identical(result.piece, middle) { result.sight == :middling and result.points <= 20 }
+
   layout = puzzle.layout
   piece = layout.allowed(place)
   readings = layout.readings(piece)
@@ -75,6 +78,8 @@ pub fn judge(puzzle: Puzzle, place: Point) -> Verdict {
 
 fn between(a: Point, b: Point) -> Centimeters {
   claim F64(result) == apart(a, b).round()
+  claim if identical(a, b) { result == 0 }
+  claim if apart(a, b) >= 50.0 { result >= 50 }
 
   a.distance(b).round().to_int(0, 2000) else panic("both places are in the room")
 }
