@@ -67,6 +67,66 @@ test "an answer at the very end of its track is rejected, and so is a middle" {
   expect not on_track(at(50.0, 250.0), at(550.0, 250.0), middle_at: 1.0).is_sound()
 }
 
+fn is_decent(corners: [Point]) -> Bool {
+  Layout { ..fair, table: Polygon { corners } }.has_a_decent_table()
+}
+
+fn arm(degrees: F64) -> Point { heading(degrees.to_radians()) * 700.0 }
+
+test "a corner may be from 28° to 160°, and no more" {
+  sharp = [27.9, 28.1].map(angle => is_decent([Point {}, arm(0.0), arm(angle)]))
+  flat = [159.9, 160.1].map(angle => is_decent([Point {}, arm(0.0), arm(80.0), arm(angle)]))
+  expect sharp == [false, true] and flat == [true, false]
+}
+
+test "a table needs 9 m², and edges of 110 cm" {
+  expect is_decent(oblong(300.0, 300.0).corners) and not is_decent(oblong(300.0, 299.9).corners)
+  expect is_decent(oblong(900.0, 110.0).corners) and not is_decent(oblong(900.0, 109.9).corners)
+}
+
+test "any two guests sit 150 cm apart, even if they aren't next in the list" {
+  (first, second) = (at(100.0, 0.0), at(100.0, 500.0))
+  expect tea_for(first, second, at(250.0, 0.0)).has_room_for_the_guests()
+  expect not tea_for(first, second, at(249.9, 0.0)).has_room_for_the_guests()
+}
+
+test "a free piece's answer is 60 cm inside every edge" {
+  edge = fair.table.edge(each(0..4))
+  layouts =
+    [59.9, 60.0].map(depth => Layout { ..fair, answer: edge.midpoint() + edge.inward() * depth })
+  expect layouts.map(layout => layout.has_its_answer_on_the_table()) == [false, true]
+}
+
+test "a track is 260 cm long, and has its answer on it, 55 cm from either end" {
+  (from, to, y, is_clear) = each(
+    (245.0, 505.0, 250.0, true),
+    (245.0, 504.9, 250.0, false),
+    (245.1, 550.0, 250.0, false),
+    (50.0, 355.0, 250.0, true),
+    (50.0, 354.9, 250.0, false),
+    (50.0, 550.0, 250.1, false),
+  )
+  expect on_track(at(from, y), at(to, y)).has_its_answer_on_the_table() == is_clear
+}
+
+test "the middle is 50 cm from the answer" {
+  expect Layout { ..fair, middle: at(250.0, 250.0) }.is_sound()
+  expect not Layout { ..fair, middle: at(250.1, 250.0) }.is_sound()
+}
+
+// From chairs that are bunched on one side, the reaches hardly differ as the teapot moves toward
+// them or away. They do in every other direction, so each of those streaks has to be looked for.
+test "a streak of nearly fair places is rejected, whichever way it runs" {
+  bearing = 15.0 * F64(each(0..24))
+  chairs = [-40.0, 0.0, 40.0].map(turn => at(400.0, 360.0) + arm(bearing + turn) / 2.0)
+  layout = tea_for(chairs[0], chairs[1], chairs[2])
+  expect layout.spread(layout.answer) <= 10 and not layout.has_one_sharp_answer()
+  for turn in [-15.0, 15.0] {
+    aside = heading((bearing + turn).to_radians()) * 10.0
+    expect layout.spread(layout.answer + aside) >= 3 * grains_per_mark
+  }
+}
+
 test "a piece is kept on the table, or on its track" {
   expect fair.allowed(at(-40.0, 200.0)).distance(at(14.0, 200.0)) < 1e-9
   track = Segment { from: at(50.0, 250.0), to: at(550.0, 250.0) }
