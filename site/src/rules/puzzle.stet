@@ -17,6 +17,7 @@ pub type Puzzle { pub readonly kind: Kind, pub readonly layout: Layout }
   claim @layout.is_sound()
   claim fitness.is_fit(@layout)
   claim @layout.figure.kind() == @kind
+  claim if @kind == :teapot { teapot.has_the_one_fair_answer(@layout) }
 
 // Lays one table after another until one is sound.
 pub fn deal(kind: Kind, edit rng: Rng) -> Puzzle {
@@ -30,6 +31,7 @@ pub fn deal(kind: Kind, edit rng: Rng) -> Puzzle {
 
 fn propose(kind: Kind, edit rng: Rng) -> Layout? {
   claim if result is some(layout) { layout.figure.kind() == kind }
+  claim if kind == :teapot and result is some(layout) { teapot.has_the_one_fair_answer(layout) }
 
   match kind {
     :teapot => teapot.propose(edit rng)
