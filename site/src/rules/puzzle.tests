@@ -9,7 +9,7 @@ pub fn dealt(kind: Kind, seed: Int) -> Puzzle {
   deal(kind, edit rng)
 }
 
-fn unfairness(layout: Layout, piece: Point) -> Int {
+pub fn unfairness(layout: Layout, piece: Point) -> Int {
   readings = layout.readings(piece).sorted()
   readings[readings.size - 1] - readings[0]
 }

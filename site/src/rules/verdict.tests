@@ -45,7 +45,7 @@ fn is_on(seat: Seat, edge: Segment) -> Bool { edge.nearest(seat.place).distance(
 
 // How well a guest has done, where more is better. This goes by where the guest sits, and uses
 // schoolbook formulas in place of the stakes and gauges, so it also checks who was given which.
-fn fortune(layout: Layout, seat: Seat, piece: Point) -> F64 {
+pub fn fortune(layout: Layout, seat: Seat, piece: Point) -> F64 {
   table = layout.table
   side = table.edges().find_where(edge => is_on(seat, edge)) else panic("the guest has no edge")
   edge = table.edge(side)
