@@ -2,11 +2,15 @@
 import router
 import site
 import ./rules/banquet { Number }
+import ./saved
 import ./screens/invitation { Invitation }
 import ./screens/sitting { Sitting }
 
 // The page works in any folder of a site, since all of its addresses are query strings.
 const config = site.Config { base: "./" }
+
+// The ledger is only written by serving a course, which can't undo an earlier one.
+claim never uses Storage.set except [saved.serve]
 
 live requested = router.query("banquet")
 live number = Number.of(@requested?.to_int() else 0)

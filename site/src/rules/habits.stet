@@ -26,6 +26,16 @@ pub fn habits(verdicts: [Verdict]) -> List<Habit> {
 }
 
 fn habit(kind: Kind, verdicts: [Verdict]) -> Habit? {
+  claim (result is none) == every judged in verdicts { judged.kind != kind }
+  claim if result is some(found) {
+    found.kind == kind
+      and found.tries == verdicts.count(judged => judged.kind == kind)
+      and found.times_keen
+        == verdicts.count(judged => judged.kind == kind and judged.sight == :keen)
+      and found.times_middling
+        == verdicts.count(judged => judged.kind == kind and judged.sight == :middling)
+  }
+
   tries = verdicts.filter(judged => judged.kind == kind)
   if tries.is_empty() { return none }
 

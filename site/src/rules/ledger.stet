@@ -10,13 +10,29 @@ pub Placement is Json
 pub type Placements = List<Placement> where it.size <= course_count
 
 pub type Ledger { pub readonly sittings: Map<Number, Placements> = Map() }
+  claim every method { keeps_placements(old self, self) }
+
 pub Ledger is Json
+
+// Nothing that was served is ever changed or lost, at any banquet.
+spec fn keeps_placements(before: Ledger, after: Ledger) -> Bool {
+  every number: Number {
+    every i, earlier in before.served(number) {
+      i < after.served(number).size and identical(after.served(number)[i], earlier)
+    }
+  }
+}
 
 pub fn Ledger.new() -> Ledger { Ledger {} }
 
 pub fn Ledger.served(self, number: Number) -> Placements { @sittings.get(number) else [] }
 
 pub fn Ledger.places(self, number: Number) -> List<Point> {
+  claim result.size == @served(number).size
+  claim every i, placement in @served(number) {
+    result[i].x == placement.x and result[i].y == placement.y
+  }
+
   @served(number).map(placement => Point { x: placement.x, y: placement.y })
 }
 
@@ -33,11 +49,8 @@ pub fn Ledger.serve(edit self, number: Number, course: Int, placement: Placement
     identical(self, old self)
   }
 
-  // Nothing that was served is ever changed or lost, at this banquet or at any other.
   claim every other: Number {
-    every i, earlier in old @served(other) {
-      i < @served(other).size and identical(@served(other)[i], earlier)
-    }
+    other == number or identical(@served(other), old @served(other))
   }
 
   served = @served(number)
