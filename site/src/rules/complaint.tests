@@ -24,3 +24,4 @@ test "of two rivals who tie exactly, the first is named" {
 }
 
 expect complaint([], :more) is none
+expect marks(7_499_999) == 7 and marks(7_500_000) == 8

@@ -1,3 +1,4 @@
+import ../geometry/point { Point }
 import ./ledger { Placement }
 
 // Puts every piece this fraction of the way from its answer to its simple middle.
@@ -26,4 +27,18 @@ test "a wild guess pulls no harder than the middle itself" {
   var book = Ledger()
   play(edit book, 1, 1.4)
   expect habits(finished_verdicts(book)).all(row => row.pull_percent == 100)
+}
+
+test "nor does a wild guess that's away from the middle" {
+  var book = Ledger()
+  play(edit book, 1, -1.4)
+  expect habit(:teapot, finished_verdicts(book))?.pull_percent == -100
+}
+
+test "an average is rounded to the nearest point" {
+  teapot = Banquet(1).courses[1]
+  perfect = verdict.judge(teapot, teapot.layout.answer)
+  half = verdict.judge(teapot, teapot.layout.answer + Point { x: 25.0 })
+  expect habit(:teapot, [perfect, perfect, half])?.average_points == 83
+  expect habit(:teapot, [perfect, half, half])?.average_points == 67
 }

@@ -17,3 +17,12 @@ test "every piece starts where it may go, and suggests neither the answer nor th
     }
   }
 }
+
+test "a key that's held down can't push a piece past its limits" {
+  step = each(Point { x: 8.0 }, Point { x: -8.0 }, Point { y: 8.0 }, Point { y: -8.0 })
+  for course in Banquet(1).courses {
+    var piece = start(course.layout)
+    for _ in 0..120 { piece = nudged(course.layout, piece, step) }
+    expect course.layout.allowed(piece).distance(piece) < 1e-9
+  }
+}

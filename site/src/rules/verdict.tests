@@ -29,6 +29,13 @@ test "the middle is within reach, even for a seed that once put it past the end 
   }
 }
 
+test "a place that's off the table is judged as the piece that's brought onto it" {
+  task = puzzle.dealt(Kind.all[each(0..Kind.all.size)], 1)
+  outside = judge(task, Point {})
+  inside = judge(task, outside.piece)
+  expect outside.miss == inside.miss and outside.pull.is_near(inside.pull, 1e-9)
+}
+
 // The angle at `at`, by the law of cosines.
 fn opening(at: Point, one: Point, other: Point) -> F64 {
   (a, b, c) = (at.distance(one), at.distance(other), one.distance(other))
