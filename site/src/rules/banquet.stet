@@ -42,6 +42,7 @@ pub fn Banquet.verdicts(self, places: [Point]) -> List<Verdict> {
 }
 
 pub fn total(verdicts: [Verdict]) -> Int {
+  claim result == verdicts.sum(judged => score.points(judged.miss))
   claim 0 <= result <= score.full_marks * verdicts.size
 
   verdicts.sum(judged => judged.points)

@@ -35,6 +35,15 @@ test "nor does a wild guess that's away from the middle" {
   expect habit(:teapot, finished_verdicts(book))?.pull_percent == -100
 }
 
+// The average is limited too, so only a mix of guesses shows that each one is.
+test "one wild guess doesn't outweigh a careful one" {
+  (pull, percent) = each((1.4, 50), (-1.4, -50))
+  var book = Ledger()
+  play(edit book, 1, pull)
+  play(edit book, 2, 0.0)
+  expect habit(:teapot, finished_verdicts(book))?.pull_percent == percent
+}
+
 test "an average is rounded to the nearest point" {
   teapot = Banquet(1).courses[1]
   perfect = verdict.judge(teapot, teapot.layout.answer)
