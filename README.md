@@ -7,6 +7,7 @@ confuse with the simple middle.
 
     stet run --watch    # serves it at http://127.0.0.1:8080
     stet test           # needs Node 22.15 or later, and Chromium
+    stet prove          # proves the claims
     stet release        # writes the site to site/dist, which works in any folder
 
 It's written in Stet, whose pages are experimental. It has been tried only in Chromium.
@@ -34,6 +35,8 @@ or by Enter. After the verdict, **Put it right** shows the table as it should ha
   20 at 50 cm. The room is 8 m wide.
 - Within 12 cm, you saw it truly. You took it for the middle if your piece is nearer to the middle
   than to the answer, and no further from the middle than half the distance between the two.
+  Otherwise you were close within 30 cm, and astray beyond that.
+- A piece starts at least 25 cm from the answer, and at least 50 cm from the simple middle.
 - Lengths are read to 1 cm, angles to 0.1° and areas to 0.1%. Any difference that shows is an
   insult. If two guests are exactly as badly off, the first in the list speaks.
 - A course is served once. Placements are saved in the browser, so a reload goes on to the next
@@ -41,37 +44,66 @@ or by Enter. After the verdict, **Put it right** shows the table as it should ha
 
 ## The rules, and how they're kept
 
+A proof says nothing of a call that panics or never ends. That every banquet can be dealt and judged
+is only tested, on all 9999 of them.
+
 **Every task has one answer on the table, and nearly degenerate layouts are rejected.**
-- Checked on every deal, by `Layout.is_sound`: the answer is on the table, clear of the piece's
-  limits, and at least 50 cm from the simple middle. The guests are level there, and aren't level
-  10 cm away in any of the directions tried. No corner is under 28° or over 160°, and no edge is stubby.
-- Proved: no puzzle can be made that hasn't passed that check. For the teapot, the formula for the
-  center gives a point equally far from the chairs, and any other such point is within a millimeter
-  of it each way.
-- Only tested: the check itself, and that the other seven tasks have no second answer, which is by a
-  search of sample tables. All 9999 banquets are dealt in a test, where every construction, worked
-  out from crossing circles and lines, has to end on the answer that the formula gave.
+- Checked on every deal, by `Layout.is_sound`:
+  - The table has at least 9 m², corners from 28° to 160°, and no edge under 110 cm. Guests sit at
+    least 150 cm apart.
+  - The answer is at least 60 cm inside every edge. For a piece that slides, it's on a track of at
+    least 260 cm, and at least 55 cm from its ends.
+  - The piece can reach the simple middle, which is at least 50 cm from the answer.
+  - The guests are level at the answer. At 10 cm from it, two differ by at least 3 cm, 0.3° or 0.3%,
+    both ways along a track, or in each of 24 directions.
+- Proved: the check passes exactly the layouts that meet those limits, which rules/fitness.stet
+  states, and every puzzle meets them. A difference of that size always draws a complaint.
+- Proved for the teapot: in every puzzle, the answer is equally far from the three guests' chairs, to
+  a millimeter. Any other point in the room that's equally far is within a millimeter of it each way.
+  The formula only gives up on chairs that span under 500 cm². These proofs need the chairs to be in a
+  10 m square that holds the room, which is checked on every call.
+- Only tested: the geometry that the limits are stated in, apart from distance. That's areas, angles,
+  directions, depth from an edge, the nearest allowed place and the guests' measurements.
+- Only tested: that the other seven tasks have no second answer. Every table of every banquet is
+  tried at 41 stops along its track, or at 120 places round its answer. Every construction, worked out
+  from crossing circles and lines, has to end on the answer, and nobody may object to a piece there.
 
 **The guest who complains is the one the measurements disadvantage most.**
 - Proved: no guest's measurement is worse than the complainer's, none is better than that of the
   rival she names, and the gap is the difference between their rounded figures. Somebody complains
-  exactly when those figures differ.
+  exactly when those figures differ. In an exact tie the first guest speaks, and the first rival is
+  named. The measurements are taken at the piece that's scored. Only the complainer's mood is furious,
+  and no delegate has two seats at a table for up to six.
 - Only tested: taking the measurements, whether more or less is better in each task, and that the
-  page gives the words to the right guest. These are compared with separate schoolbook formulas, and
-  with figures that were worked out outside the program.
+  page gives the words and the face to the right guest. These are compared with separate schoolbook
+  formulas, and with figures that were worked out outside the program.
 
 **A round has each kind of task exactly once, so totals are comparable.**
-- Proved: every banquet has eight courses, one of each kind. Every course is scored on one scale
-  from 0 to 100, where a smaller miss never scores less. Serving a course adds it only if it's the
-  next, and never changes an earlier placement.
-- Only tested: measuring the miss, saving and reloading, and that banquet 1 keeps its tables. Links
-  and saved games hold only a banquet's number, so a change to the dealing changes what they mean.
+- Proved: every banquet has eight courses, one of each kind. Each course is judged by its own
+  placement, and its miss is the piece's distance from the answer, to the nearest centimeter. Every
+  miss is scored on one scale from 0 to 100, where a smaller one never scores less, and the total is
+  the sum of those scores.
+- Proved: serving a course adds it only if it's the next, and touches no other banquet. No method of
+  the ledger changes or loses an earlier placement. The compiler checks that the page only writes to
+  storage through `saved.serve`.
+- Only tested: bringing a placement onto the table, the scale's figures, and saving and reloading,
+  which includes what `saved.serve` writes.
+
+**A banquet's number keeps its tables,** since links and saved games hold only that number.
+- Only tested: the order, tables, seats, answers and middles of all 9999 banquets have to match
+  rules/fingerprints.txt, to a tenth of a millimeter. A script in site/test checks that again in
+  Node, as JavaScript. The sines of Firefox and Safari haven't been tried. If the test fails, undo
+  the change to the dealing, and don't write new fingerprints.
 
 **The card doesn't accuse you falsely.**
-- Proved: given the distances, a piece counts as the middle only if it's nearer to that than to the
-  answer, and one that's right on the middle, 50 cm or more away, always does. Picking out the tasks
-  for each of the card's two lists finds exactly those that were judged that way.
-- Only tested: finding those distances, the record's averages, and all that's drawn.
+- Proved: a piece is seen truly, close or taken for the middle exactly as "Playing" says, by its own
+  distances in whole centimeters. One that's taken for the middle is nearer to it than to the answer
+  before rounding too. One that's right on the middle is always caught, and earns at most 20 points.
+  Picking out the tasks for each of the card's two lists finds exactly those that were judged that
+  way, and a row of the record counts exactly the matching verdicts that it's given.
+- Only tested: that each simple middle is the one listed above, and that no piece starts where it
+  would be taken for it, both on every table. So are finding the record's verdicts, its averages, and
+  all that's drawn.
 
 ## The code
 
