@@ -1,6 +1,7 @@
 import ../geometry/segment { Segment }
 import ./layout { Layout, Seat }
 import ./puzzle
+import ./banquet
 
 type Across = Int where -100 <= it <= 900
 
@@ -106,4 +107,12 @@ test "wherever the piece is put, the guest who complains is the worst off" (
       expect fortunes.all(other => fortunes[objection.favored] >= other - 1e-5)
     }
   }
+}
+
+// The cloth is past the end of the first guest's edge, so her corner is as near as it comes to her.
+test "bare wood is measured to the edge itself, beside a blunt corner too" {
+  cloth = banquet.Banquet(359).courses[0]
+  verdict = judge(cloth, Point { x: 575.0, y: 272.0 })
+  expect List.filled_by(3, seat => verdict.figure(seat)) == ["180 cm", "0 cm", "177 cm"]
+  expect verdict.complaint?.slighted == 0
 }
