@@ -3,6 +3,7 @@ import math { tau }
 import ../geometry/point { Point, heading }
 import ./banquet { Banquet }
 import ./complaint { grains_per_mark }
+import ./gauge { Gauge }
 import ./puzzle { Puzzle }
 import ./room
 import ./verdict { judge }
@@ -79,6 +80,27 @@ test "a piece that's pushed to any limit stays on the table, and the worst off o
       and 0.0 <= piece.x <= room.width
       and 0.0 <= piece.y <= room.height
   }))
+
+  expect broken is none
+}
+
+fn ends_of(gauge: Gauge) -> List<Point> {
+  match gauge {
+    :length(from, to) => [from, to]
+    :angle(vertex, from, to) => [vertex, from, to]
+    :area(region) => region.corners
+  }
+}
+
+// The pieces go all round the rim, since that's where a measurement would first leave the table.
+test "all that's measured for a guest is on the table" {
+  set_time_limit(5m)
+  broken = exception_to(course => {
+    table = course.layout.table
+    places = table.edges().flat_map(edge => List.filled_by(4, i => edge.at(F64(i) / 4.0)))
+    ends = places.flat_map(place => judge(course, place).gauges).flat_map(ends_of)
+    ends.all(end => table.clearance(end) > -1e-6)
+  })
 
   expect broken is none
 }

@@ -49,6 +49,15 @@ fn heron(a: Point, b: Point, c: Point) -> F64 {
   max(s * (s - x) * (s - y) * (s - z), 0.0).sqrt()
 }
 
+// The way to an edge is a triangle's height, unless that falls beyond one of the edge's ends.
+fn way_to(edge: Segment, piece: Point) -> F64 {
+  for (end, other) in [(edge.from, edge.to), (edge.to, edge.from)] {
+    if opening(end, other, piece) > 90.0.to_radians() { return end.distance(piece) }
+  }
+
+  2.0 * heron(edge.from, edge.to, piece) / edge.length()
+}
+
 fn is_on(seat: Seat, edge: Segment) -> Bool { edge.nearest(seat.place).distance(seat.place) < 1e-6 }
 
 // How well a guest has done, where more is better. This goes by where the guest sits, and uses
@@ -59,7 +68,7 @@ pub fn fortune(layout: Layout, seat: Seat, piece: Point) -> F64 {
   edge = table.edge(side)
   match layout.figure {
     :teapot(_) | :sugar(_, _, _) => -seat.place.distance(piece)
-    :cloth(_) => -2.0 * heron(edge.from, edge.to, piece) / edge.length()
+    :cloth(_) => -way_to(edge, piece)
     :cake(flags) => {
       (from, to) = (flags.corners()[side / 2], flags.corners()[(side / 2 + 1) % 3])
       angle = opening(piece, from, to)
