@@ -39,7 +39,11 @@ pub fn Unit.show(self, marks: Int) -> Text {
 pub fn Stake.gauge(self, table: Polygon, piece: Point) -> Gauge {
   match self {
     :reach(chair) => :length(chair, piece)
-    :hem(edge) => :length(edge.foot(piece), piece - edge.inward() * table.clearance(piece))
+    :hem(edge) => {
+      // Beside a blunt corner, the closest part of an edge may be its end.
+      closest = edge.nearest(piece)
+      :length(closest, piece + (closest - piece).unit() * table.clearance(piece))
+    }
     :slice(from, to) => :angle(piece, from, to)
     :wedge(tip, arm) if (arm - tip).cross(piece - tip) > 0.0 => :angle(tip, arm, piece)
     :wedge(tip, arm) => :angle(tip, piece, arm)
