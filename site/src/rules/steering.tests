@@ -6,6 +6,11 @@ test "the sugar of banquet 5267, which once started right on the middle, starts 
   expect start(sugar.layout).distance(sugar.layout.middle) > 200.0
 }
 
+test "the candle's ribbon of banquet 11 isn't close before it has been placed" {
+  candle = Banquet(11).courses[6]
+  expect verdict.judge(candle, start(candle.layout)).sight == :astray
+}
+
 test "every piece starts where it may go, and suggests neither the answer nor the middle" {
   set_time_limit(5m)
   for number in 1..=banquet.last_number {
