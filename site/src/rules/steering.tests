@@ -17,8 +17,8 @@ test "every piece starts where it may go, and suggests neither the answer nor th
     for course in Banquet(number).courses {
       judged = verdict.judge(course, start(course.layout))
       expect judged.piece.distance(start(course.layout)) < 1e-9
-      expect judged.miss >= 25 and judged.piece.distance(course.layout.middle) >= 50.0
-      expect judged.sight != :middling
+      expect judged.miss >= 40 and judged.piece.distance(course.layout.middle) >= 50.0
+      expect judged.sight == :astray
     }
   }
 }
