@@ -36,7 +36,7 @@ or by Enter. After the verdict, **Put it right** shows the table as it should ha
 - Within 12 cm, you saw it truly. You took it for the middle if your piece is nearer to the middle
   than to the answer, and no further from the middle than half the distance between the two.
   Otherwise you were close within 30 cm, and astray beyond that.
-- A piece starts at least 25 cm from the answer, and at least 50 cm from the simple middle.
+- A piece starts at least 40 cm from the answer, and at least 50 cm from the simple middle.
 - Lengths are read to 1 cm, angles to 0.1° and areas to 0.1%. Any difference that shows is an
   insult. If two guests are exactly as badly off, the first in the list speaks.
 - A course is served once. Placements are saved in the browser, so a reload goes on to the next

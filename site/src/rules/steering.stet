@@ -5,10 +5,10 @@ import ./layout { Layout }
 // A piece starts out of the way, so that it suggests neither the answer nor the middle.
 pub fn start(layout: Layout) -> Point {
   track = layout.track else return layout.table.inset(42.0).corner(1)
-  ends = track.trimmed(28.0)
 
-  // Most middles are halfway along the track, but the sugar's can be anywhere on its rail.
-  if track.fraction_at(layout.middle) < 0.45 { ends.to } else { ends.from }
+  // Most middles are halfway along the track, but the sugar's can be anywhere on its rail. The
+  // answer has no say in which end it is, since that would hint at it.
+  layout.allowed(if track.fraction_at(layout.middle) < 0.45 { track.to } else { track.from })
 }
 
 // On a track, the piece takes a whole step toward whichever end lies more in the step's direction.
