@@ -31,3 +31,9 @@ test "a key that's held down can't push a piece past its limits" {
     expect course.layout.allowed(piece).distance(piece) < 1e-9
   }
 }
+
+test "left and right go opposite ways on the upright track of banquet 1489" {
+  border = Banquet(1489).courses[1].layout
+  right = nudged(border, border.middle, Point { x: 8.0 })
+  expect right.distance(nudged(border, border.middle, Point { x: -8.0 })).is_near(16.0, 1e-9)
+}
