@@ -37,3 +37,18 @@ test "left and right go opposite ways on the upright track of banquet 1489" {
   right = nudged(border, border.middle, Point { x: 8.0 })
   expect right.distance(nudged(border, border.middle, Point { x: -8.0 })).is_near(16.0, 1e-9)
 }
+
+test "on every table, each key takes a whole step and its opposite takes it back" {
+  set_time_limit(5m)
+  keys = [(Point { x: 8.0 }, Point { x: -8.0 }), (Point { y: 8.0 }, Point { y: -8.0 })]
+  for number in 1..=banquet.last_number {
+    for layout in Banquet(number).courses.map(course => course.layout) {
+      for (key, opposite) in keys {
+        moved = nudged(layout, layout.answer, key)
+        expect moved.distance(layout.answer).is_near(8.0, 1e-9)
+        expect (moved - layout.answer).dot(key) >= 0.0
+        expect nudged(layout, moved, opposite).distance(layout.answer) < 1e-9
+      }
+    }
+  }
+}
