@@ -14,5 +14,9 @@ pub fn start(layout: Layout) -> Point {
 // On a track, the piece takes a whole step toward whichever end lies more in the step's direction.
 pub fn nudged(layout: Layout, piece: Point, step: Point) -> Point {
   track = layout.track else return layout.allowed(piece + step)
-  layout.allowed(piece + track.direction() * step.length().copysign(step.dot(track.direction())))
+  ahead = track.direction()
+
+  // A step that's square to the track favors neither end, but its opposite still has to undo it.
+  lean = if step.dot(ahead) == 0.0 { step.cross(ahead) } else { step.dot(ahead) }
+  layout.allowed(piece + ahead * step.length().copysign(lean))
 }
