@@ -71,3 +71,13 @@ test "an interrupted touch leaves the dish where it was, ready to be moved again
   put(tab, Point { x: 300.0, y: 300.0 })
   expect is_at(tab, ".piece", 300.0, 300.0)
 }
+
+test "the keys still work after a click on the instruction" {
+  tab = at_the_teapot()
+  put(tab, Point { x: 400.0, y: 300.0 })
+  tab.click(css(".instruction"))
+  tab.press("right")
+  expect is_at(tab, ".piece", 408.0, 300.0)
+  tab.press("enter")
+  expect tab.is_visible("Skip to the verdict")
+}
