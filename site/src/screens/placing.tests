@@ -1,5 +1,5 @@
 import test_tabs { BrowserTab, css, open_tab }
-import ../playing { is_at, position, put }
+import ../playing { is_at, position, put, resumed }
 
 with test_tabs
 
@@ -80,4 +80,32 @@ test "the keys still work after a click on the instruction" {
   expect is_at(tab, ".piece", 408.0, 300.0)
   tab.press("enter")
   expect tab.is_visible("Skip to the verdict")
+}
+
+test "the keys work wherever a click has left the focus" {
+  set_time_limit(2m)
+  tab = at_the_teapot()
+  put(tab, Point { x: 400.0, y: 300.0 })
+  for i, part in [".course", ".menu-card", ".masthead", ".masthead p", ".masthead ol"] {
+    tab.point_at(css(part), 3.0, 3.0)
+    tab.pointer_down()
+    tab.pointer_up()
+    tab.press("right")
+    expect is_at(tab, ".piece", 408.0 + 8.0 * F64(i), 300.0)
+  }
+}
+
+test "Enter serves from the table and its button, but follows a link" {
+  (target, heading) = each(
+    ("The table", "The Teapot"),
+    ("Pour the tea", "The Teapot"),
+    ("A Table Without a Head", "A Table Without a Head"),
+  )
+  tab = resumed(1)
+  tab.press("right")
+  tab.press_in(target, "enter")
+  expect tab.texts(css("h1")) == [heading]
+  tab.visit("/?banquet=1")
+  expect tab.count(css(".masthead li:not(.unserved)"))
+    == if heading == "The Teapot" { 2 } else { 1 }
 }
