@@ -18,7 +18,8 @@
   --wine: #8a2433;
 }
 
-body { background: var(--carpet) }
+/* The hall is the body. Without an overflow here, its `clip` would stop the window from scrolling. */
+html { overflow: auto; background: var(--carpet) }
 
 @media (prefers-reduced-motion: reduce) {
   * { animation: none !important; transition: none !important }
@@ -33,7 +34,7 @@ body { background: var(--carpet) }
   color: var(--chalk);
 }
 
-.hall :is(h1, h2, h3, p) { margin-block: 0 }
+.hall :where(header, main) :is(h1, h2, h3, p) { margin-block: 0 }
 
 .eyebrow { color: var(--faded-ink); font-size: 0.72rem; letter-spacing: 0.09em; text-transform: uppercase }
 .ivory { border: 1px solid #c4b088; background: #fffaf0; color: var(--ink) }

@@ -15,12 +15,11 @@ claim never uses Storage.set except [saved.serve]
 live requested = router.query("banquet")
 live number = Number.of(@requested?.to_int() else 0)
 
+// Nothing wraps the screens, since only an outermost element hears keys when none has the focus.
 view Page() {
-  <div class="hall light">
-    if @number is some(number) {
-      <Sitting key={number} number={number}/>
-    } else {
-      <Invitation is_lost={@requested is not none}/>
-    }
-  </div>
+  if @number is some(number) {
+    <Sitting key={number} number={number}/>
+  } else {
+    <Invitation is_lost={@requested is not none}/>
+  }
 }

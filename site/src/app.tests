@@ -17,6 +17,13 @@ test "every screen fits a phone, and the verdict leaves the table in view" {
   expect not tab.overflows_horizontally(css(".results"))
 }
 
+test "a card that's taller than the window can be scrolled" {
+  tab = resumed(8)
+  tab.resize(360, 700)
+  tab.scroll_by(css("h1"), 0.0, 400.0)
+  expect tab.bounding_box(css("h1")).y < 0.0
+}
+
 test "nothing breaks under random use" {
   set_time_limit(3m)
   tab = resumed(each(0, 7, 8))

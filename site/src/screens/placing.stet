@@ -66,7 +66,7 @@ pub view Placing(course: Course, on.serve: Point) {
     if @moved_to is some(place) { on.serve(place) }
   }
 
-  <main class="course" on.keydown={steer(event)}>
+  <main class="course" on.keydown={steer(event)} on.keydown.enter.prevent={serve()}>
     <div class="stage">
       <svg
         class="playable"
@@ -79,7 +79,6 @@ pub view Placing(course: Course, on.serve: Point) {
         on.pointermove={drag(event)}
         on.pointerup={let_go(event)}
         on.pointercancel={let_go(event)}
-        on.keydown.enter.prevent={serve()}
       >
         <Scene
           layout={@layout}
