@@ -27,3 +27,11 @@ test "the total to beat shows during play, and is left behind with the banquet" 
   tab.click("Another banquet")
   expect tab.texts(css(".masthead p")) == ["Banquet 9999 · 0 points"]
 }
+
+// A browser won't copy for a page that isn't on https.
+test "the challenge's text can be reached by keyboard, to be copied by hand" {
+  tab = resumed(8)
+  tab.press_in("Challenge a friend", "enter")
+  tab.press("tab")
+  expect tab.is_focused(css(".letter"))
+}
