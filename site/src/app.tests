@@ -1,4 +1,4 @@
-import test_tabs { css }
+import test_tabs { BrowserTab, css, open_tab, wait }
 import ./playing { moves, resumed, serve }
 
 with test_tabs
@@ -22,6 +22,47 @@ test "a card that's taller than the window can be scrolled" {
   tab.resize(360, 700)
   tab.scroll_by(css("h1"), 0.0, 400.0)
   expect tab.bounding_box(css("h1")).y < 0.0
+}
+
+fn tab_to(tab: BrowserTab, target: Str) {
+  for _ in 0..20 {
+    if tab.is_focused(target) { return }
+    tab.press("tab")
+  }
+
+  panic("Tab never reaches {target}")
+}
+
+fn choose(tab: BrowserTab, target: Str) {
+  tab_to(tab, target)
+  wait(1s)  // A quicker press would be taken for a double one.
+  tab.press("enter")
+}
+
+test "all that a mouse can do, from the invitation to a challenge, can be done by keys" {
+  set_time_limit(2m)
+  tab = open_tab("/")
+  tab.set_frame_rate(4)
+  choose(tab, "Lay today's banquet")
+  for course in 0..8 {
+    for key in ["right", "down"] { tab.press(key) }
+    for target in ["The table", "Skip to the verdict", "Put it right", "Draw it again"] {
+      choose(tab, target)
+    }
+
+    choose(tab, "Skip to the verdict")
+    choose(tab, if course < 7 { "Next course" } else { "See your card" })
+  }
+
+  for target in [css(".tiles li:last-child button"), "Skip to the verdict", "See your card"] {
+    choose(tab, target)
+  }
+
+  choose(tab, "Challenge a friend")
+  tab_to(tab, css(".letter"))
+  expect tab.value(css(".letter")) == tab.copied()
+  choose(tab, "Another banquet")
+  expect tab.address() == "/?banquet=59"
 }
 
 test "nothing breaks under random use" {
