@@ -32,6 +32,9 @@ fn invitation(number: Number, verdicts: [Verdict]) -> Text {
     + "{window.origin}{path}?banquet={number}&friend={card}"
 }
 
+// A click or a Tab selects the whole text, ready to be copied.
+fn select_on_focus(field: HTMLTextAreaElement) { field.on_focus(_ => field.select()) }
+
 pub view Challenge(number: Number, verdicts: List<Verdict>) {
   var message: Text? = none
   var is_copied = false
@@ -54,7 +57,14 @@ pub view Challenge(number: Number, verdicts: List<Verdict>) {
           "Copy this, and send it to a friend:"
         }
       </p>
-      <p class="letter">{text}</p>
+      <textarea
+        class="letter"
+        aria-label="Your challenge"
+        rows="3"
+        readonly
+        value={text}
+        on.mount={select_on_focus(element)}
+      ></textarea>
     }
   </div>
 }

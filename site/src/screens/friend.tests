@@ -9,7 +9,7 @@ test "a challenge is a link to the same banquet, with the player's own points" {
   copied = tab.copied() else ""
   expect copied.starts_with("I scored 357 of 800")
   expect copied.ends_with("/?banquet=1&friend=13-14-89-48-9-93-7-84")
-  expect tab.texts(css(".letter")) == [copied] and tab.is_visible("Copied. Send it to a friend:")
+  expect tab.value(css(".letter")) == copied and tab.is_visible("Copied. Send it to a friend:")
 }
 
 test "the card says who won, and shows the friend's points for each course" {
