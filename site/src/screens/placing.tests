@@ -109,3 +109,13 @@ test "Enter serves from the table and its button, but follows a link" {
   expect tab.count(css(".masthead li:not(.unserved)"))
     == if heading == "The Teapot" { 2 } else { 1 }
 }
+
+test "a ring on the piece shows when the keyboard's focus is on the table" {
+  tab = resumed(1)
+  tab.press("right")
+  tab.press("tab")
+  expect tab.is_focused("Pour the tea") and not tab.is_visible(css(".focus-ring"))
+  tab.press("shift+tab")
+  expect tab.is_visible(css(".focus-ring"))
+  expect position(tab, ".focus-ring") == position(tab, ".piece")
+}
