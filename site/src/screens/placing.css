@@ -1,4 +1,6 @@
 .playable { cursor: crosshair; touch-action: none; outline: none }
+.focus-ring { fill: none; stroke: var(--gold); stroke-width: 3 }
+.playable:not(:focus-visible) .focus-ring { display: none }
 .beacon { fill: none; stroke: var(--chalk); stroke-width: 3; stroke-dasharray: 5 7; animation: beckon 1.1s infinite alternate }
 
 .watchers ul { display: flex; gap: 0.5rem; margin: 0.6rem 0 0; padding: 0; list-style: none }

@@ -87,6 +87,7 @@ pub view Placing(course: Course, on.serve: Point) {
           watching={@piece}
         >
           <Setting layout={@layout} piece={@piece} is_served={false}/>
+          <circle class="focus-ring" r="41" transform={svg.moved_to(@piece)}/>
           if @moved_to is none {
             <circle class="beacon" r="46" transform={svg.moved_to(@piece)}/>
           }
