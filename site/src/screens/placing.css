@@ -10,7 +10,8 @@
 .hint { color: var(--faded-ink); font-size: 0.85rem; text-align: center }
 .keys { margin-top: -0.7rem }
 
-@media (hover: none) {
+/* A computer with no mouse can't hover either, and that's where the keys are needed most. */
+@media (pointer: coarse) {
   .keys { display: none }
 }
 

@@ -1,4 +1,4 @@
-import test_tabs { BrowserTab, css, open_tab }
+import test_tabs { BrowserTab, css, open_blank_tab, open_tab }
 import ../playing { is_at, position, put, resumed }
 
 with test_tabs
@@ -118,4 +118,12 @@ test "a ring on the piece shows when the keyboard's focus is on the table" {
   tab.press("shift+tab")
   expect tab.is_visible(css(".focus-ring"))
   expect position(tab, ".focus-ring") == position(tab, ".piece")
+}
+
+test "the keys are explained, except on a touch screen" {
+  expect open_tab("/?banquet=1").is_visible(css(".keys"))
+  phone = open_blank_tab(browser: "phone")
+  phone.add_touch_screen()
+  phone.visit("/?banquet=1")
+  expect phone.is_visible("Drag it to where it looks fair.") and not phone.is_visible(css(".keys"))
 }
