@@ -127,3 +127,14 @@ test "the keys are explained, except on a touch screen" {
   phone.visit("/?banquet=1")
   expect phone.is_visible("Drag it to where it looks fair.") and not phone.is_visible(css(".keys"))
 }
+
+// A context menu can take the mouse's release, and the page then only hears that it lost the
+// pointer.
+test "a dish doesn't follow a mouse whose release was never reported" {
+  tab = at_the_teapot()
+  tab.point_at(css(".playable"), 400.0, 300.0)
+  tab.pointer_down()
+  tab.fire_event(css(".playable"), "lostpointercapture")
+  tab.point_at(css(".playable"), 650.0, 300.0)
+  expect is_at(tab, ".piece", 400.0, 300.0)
+}
