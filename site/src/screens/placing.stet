@@ -79,6 +79,7 @@ pub view Placing(course: Course, on.serve: Point) {
         on.pointermove={drag(event)}
         on.pointerup={let_go(event)}
         on.pointercancel={let_go(event)}
+        on.lostpointercapture={let_go(event)}
       >
         <Scene
           layout={@layout}
