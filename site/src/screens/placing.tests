@@ -138,3 +138,13 @@ test "a dish doesn't follow a mouse whose release was never reported" {
   tab.point_at(css(".playable"), 650.0, 300.0)
   expect is_at(tab, ".piece", 400.0, 300.0)
 }
+
+test "a click on the carpet beside the game's title doesn't leave the course" {
+  tab = at_the_teapot()
+  tab.resize(1280, 800)
+  put(tab, Point { x: 400.0, y: 300.0 })
+  tab.point_at(css(".masthead"), 400.0, 26.0)
+  tab.pointer_down()
+  tab.pointer_up()
+  expect tab.address() == "/?banquet=1" and is_at(tab, ".piece", 400.0, 300.0)
+}
