@@ -1,5 +1,5 @@
 .masthead { z-index: 1; display: grid; grid-template-columns: 1fr auto 1fr; gap: 0.3rem 1rem; align-items: center; padding: 0.7rem 1.5rem }
-a { color: var(--gold); font-size: 1.15rem; font-style: italic; text-decoration: none }
+a { justify-self: start; color: var(--gold); font-size: 1.15rem; font-style: italic; text-decoration: none }
 p { text-align: right }
 
 ol { display: flex; gap: 0.35rem; justify-content: center; margin: 0; padding: 0; list-style: none }
