@@ -40,10 +40,17 @@ pub fn Layout.allowed(self, point: Point) -> Point {
 }
 
 pub fn Layout.gauges(self, piece: Point) -> List<Gauge> {
+  claim result.size == @seats.size
+  claim every i, seat in @seats { identical(result[i], seat.stake.gauge(@table, piece)) }
+
   @seats.map(seat => seat.stake.gauge(@table, piece))
 }
 
 pub fn Layout.readings(self, piece: Point) -> List<Reading> {
+  // Each guest's reading is of her own stake, so nobody complains of another's treatment.
+  claim result.size == @seats.size
+  claim every i, seat in @seats { result[i] == seat.stake.gauge(@table, piece).reading(@table) }
+
   @gauges(piece).map(gauge => gauge.reading(@table))
 }
 
