@@ -1,6 +1,8 @@
+import json
 import test_tabs { css, open_tab }
 import ../geometry/point { Point }
 import ../playing { is_at, moves, put, resumed, serve }
+import ../rules/ledger { Ledger }
 
 with test_tabs
 
@@ -46,6 +48,24 @@ test "a tab that missed the news can't replace a placement" {
   tab.store(:local, "ledger", ahead, is_heard: false)
   serve(tab, Point { x: 375.0, y: 355.0 })
   expect tab.texts(css(".points")) == ["14 / 100"] and is_at(tab, ".piece", 400.0, 300.0)
+}
+
+// The turns begin a banquet, go on with the other tab's, return to an old one, and finish it.
+test "whichever tab serves at whichever banquet, one placement is saved and no other is touched" {
+  set_time_limit(2m)
+  (first, second) = (resumed(6), open_tab("/?banquet=2"))
+  for (is_first, number) in [(false, 2), (true, 2), (true, 1), (true, 3), (false, 1), (false, 3)] {
+    tab = if is_first { first } else { second }
+    before = json.decode<Ledger>(tab.stored(:local, "ledger") else "")
+    tab.visit("/?banquet={number}")
+    for key in ["right", "enter"] { tab.press(key) }
+    after = json.decode<Ledger>(tab.stored(:local, "ledger") else "")
+    for other in 1..=3 {
+      (kept, now) = (before.served(other), after.served(other))
+      expect now.size == kept.size + (if other == number { 1 } else { 0 })
+      expect now[..kept.size] == kept
+    }
+  }
 }
 
 test "the game goes on when nothing can be saved" {
