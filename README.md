@@ -12,6 +12,20 @@ confuse with the simple middle.
 
 It's written in Stet, whose pages are experimental. It has been tried only in Chromium.
 
+## Open questions
+
+The spec doesn't settle these, so each says what the page does today.
+
+- **Should "Another banquet" know the date?** It counts back from the banquet just played. After one
+  that's two or more days ahead, it offers a day that's still to come. It could count back from today.
+- **Should a friend's points be saved?** They're only in the link, so coming back to that banquet by
+  the invitation drops the comparison. They could be kept in the ledger.
+- **Should a piece far beyond the middle count as pulled to it?** The record gives it a pull of 100%,
+  though the card calls it astray. Such pieces could be left out of that average.
+- **Should a player be told when her saved games can't be read?** One bad entry starts her afresh
+  without a word, and the old text is kept under "ledger.unread". That takes a hand edit, or another
+  program on the same site that uses the key "ledger". The page could say so, or keep the good entries.
+
 ## Playing
 
 Drag the piece, or move it with the arrow keys (finely with Shift), and then serve it by the button
@@ -39,8 +53,10 @@ or by Enter. After the verdict, **Put it right** shows the table as it should ha
 - A piece starts at least 40 cm from the answer, and at least 50 cm from the simple middle.
 - Lengths are read to 1 cm, angles to 0.1° and areas to 0.1%. Any difference that shows is an
   insult. If two guests are exactly as badly off, the first in the list speaks.
+- A guest's bare wood runs from the cloth to the closest part of her edge, which may be its end.
 - A course is served once. Placements are saved in the browser, so a reload goes on to the next
   course, and a finished banquet shows its card. The record under the card covers finished banquets.
+  A piece that hasn't been served isn't saved, and a browser that's killed can lose its last minute.
 
 ## The rules, and how they're kept
 
@@ -72,11 +88,13 @@ is only tested, on all 9999 of them.
 - Proved: no guest's measurement is worse than the complainer's, none is better than that of the
   rival she names, and the gap is the difference between their rounded figures. Somebody complains
   exactly when those figures differ. In an exact tie the first guest speaks, and the first rival is
-  named. The measurements are taken at the piece that's scored. Only the complainer's mood is furious,
-  and no delegate has two seats at a table for up to six.
-- Only tested: taking the measurements, whether more or less is better in each task, and that the
-  page gives the words and the face to the right guest. These are compared with separate schoolbook
-  formulas, and with figures that were worked out outside the program.
+  named. There's one measurement for each guest, and it's worked out from her own interest and the
+  piece that's scored. Only the complainer's mood is furious, and no delegate has two seats at a table
+  for up to six.
+- Only tested: which interest each guest is given, the formula that measures it, whether more or less
+  is better in each task, and that the page gives the words and the face to the right guest. These are
+  compared with separate schoolbook formulas, and with figures that were worked out outside the
+  program. All that's measured has to be on the table, with the piece at places all round its rim.
 
 **A round has each kind of task exactly once, so totals are comparable.**
 - Proved: every banquet has eight courses, one of each kind. Each course is judged by its own
@@ -87,13 +105,14 @@ is only tested, on all 9999 of them.
   the ledger changes or loses an earlier placement. The compiler checks that the page only writes to
   storage through `saved.serve`.
 - Only tested: bringing a placement onto the table, the scale's figures, and saving and reloading,
-  which includes what `saved.serve` writes.
+  which includes that `saved.serve` adds one placement and keeps the rest.
 
 **A banquet's number keeps its tables,** since links and saved games hold only that number.
 - Only tested: the order, tables, seats, answers and middles of all 9999 banquets have to match
   rules/fingerprints.txt, to a tenth of a millimeter. A script in site/test checks that again in
-  Node, as JavaScript. The sines of Firefox and Safari haven't been tried. If the test fails, undo
-  the change to the dealing, and don't write new fingerprints.
+  Node, as JavaScript. The page computes its sines with Stet's own code and not the browser's, so
+  Firefox and Safari should deal the same, though neither has been tried. If the test fails, undo the
+  change to the dealing, and don't write new fingerprints.
 
 **The card doesn't accuse you falsely.**
 - Proved: a piece is seen truly, close or taken for the middle exactly as "Playing" says, by its own
@@ -101,9 +120,13 @@ is only tested, on all 9999 of them.
   before rounding too. One that's right on the middle is always caught, and earns at most 20 points.
   Picking out the tasks for each of the card's two lists finds exactly those that were judged that
   way, and a row of the record counts exactly the matching verdicts that it's given.
-- Only tested: that each simple middle is the one listed above, and that no piece starts where it
-  would be taken for it, both on every table. So are finding the record's verdicts, its averages, and
+- Only tested: that each simple middle is the one listed above, and that every piece starts where it
+  would be judged astray, both on every table. So are finding the record's verdicts, its averages, and
   all that's drawn.
+
+**The whole game can be played by keyboard.**
+- Only tested: a banquet is played by keys alone, from the invitation to a challenge. On every table,
+  each arrow key moves a piece that's at the answer by a whole step, and its opposite takes it back.
 
 ## The code
 

@@ -29,8 +29,8 @@ pub fn odd_table(edit rng: Rng, sides: Int) -> Polygon {
   Polygon { corners: fitted(corners) }
 }
 
-// Makes a shape as large as the room allows. Corners land on whole centimeters, so that browsers
-// whose sines differ in the last digit still lay the same table.
+// Makes a shape as large as the room allows. Corners land on whole centimeters, so that a change
+// in a sine's last digit still lays the same table.
 fn fitted(corners: [Point]) -> List<Point> {
   var low = corners[0], high = corners[0]
   for corner in corners {
