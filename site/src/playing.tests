@@ -2,6 +2,8 @@
 import json
 import test_tabs { BrowserTab, css, open_blank_tab }
 import ./geometry/point { Point }
+import ./rules/banquet { Banquet, Number }
+import ./rules/figure { Kind }
 import ./rules/ledger { Ledger, Placement }
 
 pub fn put(tab: BrowserTab, place: Point) {
@@ -41,10 +43,25 @@ pub fn resumed(served: Int, address: Str = "/?banquet=1") -> BrowserTab {
     book.serve(1, course, Placement { x: place.x, y: place.y })
   }
 
+  opened(book, address)
+}
+
+pub fn opened(book: Ledger, address: Str) -> BrowserTab {
   tab = open_blank_tab()
   tab.store(:local, "ledger", json.encode(book))
   tab.visit(address)
   tab
+}
+
+// Opens a banquet at its course of this kind.
+pub fn at_course(number: Number, kind: Kind) -> BrowserTab {
+  var book = Ledger()
+  for i, course in Banquet(number).courses {
+    if course.kind == kind { break }
+    book.serve(number, i, Placement { x: course.layout.answer.x, y: course.layout.answer.y })
+  }
+
+  opened(book, "/?banquet={number}")
 }
 
 // Serves a course, and goes straight to its verdict.
