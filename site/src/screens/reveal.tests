@@ -2,6 +2,7 @@ import test_tabs { BrowserTab, becomes_true, css, wait }
 import ../geometry/point { Point }
 import ../geometry/segment { Segment }
 import ../playing { at_course, is_at, moves, put, resumed, serve }
+import ../rules/figure { Kind }
 
 with test_tabs
 
@@ -231,4 +232,39 @@ test "a phone shows all of the verdict on banquet 9's cake" {
     "Marshal Badger",
   ]
   expect tab.is_visible("Next course") and obscured(tab, 390, 700) is none
+}
+
+// The least phone, two larger ones, and the squarest windows on each side of a change of layout.
+const upright: List<(Int, Int)> = [
+  (390, 700), (430, 740), (412, 915), (600, 700), (699, 700), (860, 861), (861, 862),
+]
+
+test "every task's verdict is in full view on an upright phone, whether or not anyone objects" {
+  set_time_limit(2m)
+  tab = at_course(9999, Kind.all[each(0..Kind.all.size)])
+  tab.visit("/?banquet=9999&friend=99-99-99-99-99-99-99-99")  // This is as long as a masthead gets.
+  for key in ["right", "enter"] { tab.press(key) }
+  tab.click("Skip to the verdict")
+  for is_opposed in [true, false] {
+    expect tab.is_visible("All the delegates") != is_opposed
+    for (width, height) in upright {
+      tab.resize(width, height)
+      tab.scroll_by(css(".onward"), 0.0, -2000.0)
+      expect obscured(tab, width, height) is none
+    }
+
+    tab.click("Put it right")
+  }
+}
+
+test "a verdict comes into view, however far the page had been scrolled" {
+  tab = resumed(8)
+  tab.resize(390, 700)
+  for target in [css(".tiles li:last-child button"), "Draw it again"] {
+    tab.scroll_by(css(".masthead"), 0.0, 600.0)
+    tab.click(target)
+    tab.scroll_by(css(".onward"), 0.0, 600.0)
+    tab.click("Skip to the verdict")
+    expect obscured(tab, 390, 700) is none
+  }
 }
