@@ -13,6 +13,15 @@
 .second-looks { display: flex; gap: 0.5rem }
 .second-looks button { flex: 1 }
 
+/* A phone shows the table and the verdict at once. The table leaves room for all the rest down to
+   the objection, and for the button, even where a wide font makes them wrap. */
 @media (max-width: 860px) and (orientation: portrait) {
+  .course { row-gap: 0.2rem }
+  .stage > svg { max-height: calc(100dvh - 24rem) }
   .key { position: static }
+  .course :global(.brief) { display: flex; flex-direction: row-reverse; gap: 0.8rem; align-items: center; justify-content: space-between; padding-block: 0.3rem }
+  .course :global(.brief h1) { flex: none; font-size: 1.25rem }
+  .course :global(.brief .eyebrow) { line-height: 1.2; text-align: right }
+  .instruction { display: none }
+  .notes { gap: 0.5rem; padding-top: 0.5rem }
 }

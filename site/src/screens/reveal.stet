@@ -33,6 +33,8 @@ pub view Reveal(course: Course, judged: Verdict, onward: Str, on.verdict, on.don
   task announce {
     run while not @is_drawing
 
+    // An upright screen has room for the table and the verdict together, but only from its top.
+    if Window.matches_media("(orientation: portrait)") { Window.scroll("html", 0, 0) }
     on.verdict()
   }
 

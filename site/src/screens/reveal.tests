@@ -243,6 +243,7 @@ test "every task's verdict is in full view on an upright phone, whether or not a
   set_time_limit(2m)
   tab = at_course(9999, Kind.all[each(0..Kind.all.size)])
   tab.visit("/?banquet=9999&friend=99-99-99-99-99-99-99-99")  // This is as long as a masthead gets.
+  tab.set_frame_rate(4)
   for key in ["right", "enter"] { tab.press(key) }
   tab.click("Skip to the verdict")
   for is_opposed in [true, false] {
@@ -257,14 +258,18 @@ test "every task's verdict is in full view on an upright phone, whether or not a
   }
 }
 
+// With less motion, no short screen of drawing comes between the card and the verdict.
 test "a verdict comes into view, however far the page had been scrolled" {
+  is_reduced = each(false, true)
   tab = resumed(8)
   tab.resize(390, 700)
-  for target in [css(".tiles li:last-child button"), "Draw it again"] {
-    tab.scroll_by(css(".masthead"), 0.0, 600.0)
-    tab.click(target)
+  tab.set_reduced_motion(is_reduced)
+  tab.scroll_by(css(".masthead"), 0.0, 600.0)
+  tab.click(css(".tiles li:last-child button"))
+  if not is_reduced {
     tab.scroll_by(css(".onward"), 0.0, 600.0)
     tab.click("Skip to the verdict")
-    expect obscured(tab, 390, 700) is none
   }
+
+  expect obscured(tab, 390, 700) is none and tab.bounding_box(css(".masthead")).y == 0.0
 }
