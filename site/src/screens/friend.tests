@@ -1,5 +1,7 @@
-import test_tabs { css }
-import ../playing { resumed }
+import test_tabs { BrowserTab, css, open_tab }
+import ../geometry/point { Point }
+import ../playing { resumed, serve }
+import ../rules/banquet { Banquet }
 
 with test_tabs
 
@@ -34,4 +36,52 @@ test "the challenge's text can be reached by keyboard, to be copied by hand" {
   tab.press_in("Challenge a friend", "enter")
   tab.press("tab")
   expect tab.is_focused(css(".letter"))
+}
+
+const first_link = "/?banquet=1&friend=88-45-100-7-63-92-14-71"
+
+fn masthead(tab: BrowserTab) -> Text { tab.texts(css(".masthead p"))[0] }
+
+// Puts every piece on its answer, but for the teapot if it's given a place.
+fn finish(tab: BrowserTab, number: Number, teapot: Point? = none) {
+  for i, course in Banquet(number).courses {
+    answer = course.layout.answer
+    serve(tab, if course.kind == :teapot { teapot else answer } else { answer })
+    tab.click(if i < 7 { "Next course" } else { "See your card" })
+  }
+}
+
+test "a friend's points outlast the link, until a later valid challenge replaces them" {
+  set_time_limit(2m)
+  tab = open_tab(first_link)
+  tab.visit("/?banquet=1")
+  expect masthead(tab) == "Banquet 1 · 0 points · 480 to beat"
+  finish(tab, 1, teapot: Point { x: 486.0, y: 242.0 })
+  expect tab.texts(css(".total")) == ["702 / 800"]
+  expect tab.texts(css(".comparison"))
+    == ["Your friend scored 480 at the same tables. You win by 222."]
+  expect tab.texts(css(".theirs"))[..2] == ["Your friend: 88", "Your friend: 45"]
+  tab.visit("/?banquet=2")
+  expect masthead(tab) == "Banquet 2 · 0 points"
+  tab.visit("/?banquet=1&friend=1-2-3")
+  expect masthead(tab) == "Banquet 1 · 702 points · 480 to beat"
+  tab.visit("/?banquet=1&friend=1-2-3-4-5-6-7-8")
+  tab.visit("/?banquet=1")
+  expect masthead(tab) == "Banquet 1 · 702 points · 36 to beat"
+}
+
+test "a challenge doesn't begin its banquet, so Another banquet still leads there" {
+  set_time_limit(2m)
+  tab = open_tab(first_link)
+  tab.visit("/?banquet=2")
+  finish(tab, 2)
+  tab.click("Another banquet")
+  expect masthead(tab) == "Banquet 1 · 0 points · 480 to beat"
+}
+
+test "a challenge doesn't begin today's banquet, and is there on coming back by the invitation" {
+  tab = open_tab("/?banquet=60&friend=1-2-3-4-5-6-7-8")
+  tab.click("A Table Without a Head")
+  tab.click("Lay today's banquet")
+  expect masthead(tab) == "Banquet 60 · 0 points · 36 to beat"
 }
