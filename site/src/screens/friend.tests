@@ -1,4 +1,4 @@
-import test_tabs { BrowserTab, css, open_tab }
+import test_tabs { BrowserTab, css, open_tab, role }
 import ../geometry/point { Point }
 import ../playing { resumed, serve }
 import ../rules/banquet { Banquet }
@@ -84,4 +84,54 @@ test "a challenge doesn't begin today's banquet, and is there on coming back by 
   tab.click("A Table Without a Head")
   tab.click("Lay today's banquet")
   expect masthead(tab) == "Banquet 60 · 0 points · 36 to beat"
+}
+
+type Few = Int where 1 <= it <= 2
+type Step = serve | visit(Few) | damaged(Few) | challenge(Few, Points)
+
+test "in two tabs, each banquet keeps its latest challenge, and only serving touches the ledger" (
+  steps: [(Bool, Step); 6],
+) {
+  set_time_limit(3m)
+  tabs = [resumed(2), open_tab("/?banquet=2")]
+  var latest = Map<Int, Int>()
+  for (is_first, step) in steps {
+    tab = tabs[if is_first { 0 } else { 1 }]
+    before = tab.stored(:local, "ledger")
+    match step {
+      :serve => for key in ["right", "enter"] { tab.press(key) }
+      :visit(number) => tab.visit("/?banquet={number}")
+      :damaged(number) => tab.visit("/?banquet={number}&friend=1-2-3-4-5-6-7-101")
+      :challenge(number, last) => {
+        tab.visit("/?banquet={number}&friend=1-1-1-1-1-1-1-{last}")
+        latest[number] = 7 + last
+      }
+    }
+
+    expect step == :serve or tab.stored(:local, "ledger") == before
+  }
+
+  for number in 1..=2 {
+    tabs[0].visit("/?banquet={number}")
+    shown = masthead(tabs[0]).split_text(" · ").list()
+    expect shown[2..] == (if latest.get(number) is some(total) { ["{total} to beat"] } else { [] })
+  }
+}
+
+test "a challenge in a tab that missed the news loses no placement, and no other challenge" {
+  tab = resumed(1, address: "/?banquet=1&friend=1-1-1-1-1-1-1-1")
+  tab.click("A Table Without a Head")
+  other = open_tab("/?banquet=2&friend=2-2-2-2-2-2-2-2")
+  for key in ["right", "enter"] { other.press(key) }
+  tab.store(:local, "ledger", "newer", is_heard: false)
+  tab.back()
+  expect tab.stored(:local, "ledger") == "newer"
+  expect masthead(open_tab("/?banquet=2")).ends_with(" · 16 to beat")
+}
+
+test "with storage full, a link's points show while it's in the address, over any older ones" {
+  tab = open_tab(each("/", "/?banquet=1&friend=1-2-3-4-5-6-7-8"))
+  tab.set_storage_full(true)
+  tab.visit(first_link)
+  expect masthead(tab) == "Banquet 1 · 0 points · 480 to beat" and tab.count(role(:alert)) == 0
 }
