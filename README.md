@@ -18,8 +18,6 @@ The spec doesn't settle these, so each says what the page does today.
 
 - **Should "Another banquet" know the date?** It counts back from the banquet just played. After one
   that's two or more days ahead, it offers a day that's still to come. It could count back from today.
-- **Should a friend's points be saved?** They're only in the link, so coming back to that banquet by
-  the invitation drops the comparison. They could be kept in the ledger.
 - **Should a piece far beyond the middle count as pulled to it?** The record gives it a pull of 100%,
   though the card calls it astray. Such pieces could be left out of that average.
 - **Should a player be told when her saved games can't be read?** One bad entry starts her afresh
@@ -45,6 +43,10 @@ or by Enter. After the verdict, **Put it right** shows the table as it should ha
 - A round is a *banquet*, numbered from 1 to 9999. The number decides all eight tables and their
   order, and each date has its own. **Challenge a friend** copies a link with the number and your
   points. There's no server, so those points are taken on trust.
+- Once a valid challenge has been opened, the browser remembers its points for that banquet, however
+  you come back. A later valid one replaces them, and a damaged one changes nothing. Opening one
+  doesn't begin the banquet. While a link is in the address, its own points show, even if storage is
+  full.
 - A course earns up to 100 points, by the distance from the fair spot: 86 at 10 cm, 50 at 25 cm and
   20 at 50 cm. The room is 8 m wide.
 - Within 12 cm, you saw it truly. You took it for the middle if your piece is nearer to the middle
@@ -106,9 +108,11 @@ is only tested, on all 9999 of them.
   the sum of those scores.
 - Proved: serving a course adds it only if it's the next, and touches no other banquet. No method of
   the ledger changes or loses an earlier placement. The compiler checks that the page only writes to
-  storage through `saved.serve`.
+  storage through `saved.serve` and `saved.remember_friend`, and the second is proved never to write
+  under the ledger's keys. So remembering a friend's points can't touch a placement, in any tab.
 - Only tested: bringing a placement onto the table, the scale's figures, and saving and reloading,
-  which includes that `saved.serve` adds one placement and keeps the rest.
+  which includes that `saved.serve` adds one placement and keeps the rest. So is which friend's
+  points are remembered and shown.
 
 **A banquet's number keeps its tables,** since links and saved games hold only that number.
 - Only tested: the order, tables, seats, answers and middles of all 9999 banquets have to match

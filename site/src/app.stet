@@ -2,6 +2,7 @@
 import router
 import site
 import ./rules/banquet { Number }
+import ./rules/challenge
 import ./saved
 import ./screens/invitation { Invitation }
 import ./screens/sitting { Sitting }
@@ -10,15 +11,26 @@ import ./screens/sitting { Sitting }
 const config = site.Config { base: "./" }
 
 // The ledger is only written by serving a course, which can't undo an earlier one.
-claim never uses Storage.set except [saved.serve]
+claim never uses Storage.set except [saved.serve, saved.remember_friend]
 
 live requested = router.query("banquet")
 live number = Number.of(@requested?.to_int() else 0)
 
+// The points of whoever sent the link that's in the address.
+live challenged = challenge.read(router.query("friend") else "")
+
+task remember_challenge {
+  restart on @number, @challenged
+
+  if @number is some(number) and @challenged is some(points) {
+    saved.remember_friend(number, points)
+  }
+}
+
 // Nothing wraps the screens, since only an outermost element hears keys when none has the focus.
 view Page() {
   if @number is some(number) {
-    <Sitting key={number} number={number}/>
+    <Sitting key={number} number={number} challenged={@challenged}/>
   } else {
     <Invitation is_lost={@requested is not none}/>
   }

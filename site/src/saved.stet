@@ -1,12 +1,37 @@
-// The ledger that this browser keeps.
+// What this browser keeps: the ledger, and the points of the friends who sent a challenge.
 import storage
 import ./geometry/point { Point }
 import ./rules/banquet { Number }
+import ./rules/challenge
 import ./rules/ledger { Ledger, Placement }
+import ./rules/score { Points }
 
 live slot = storage.slot("ledger", Ledger())
 pub live book = @slot.value
 
 pub fn serve(number: Number, course: Int, piece: Point) {
   @slot.change(it => it.serve(number, course, Placement { x: piece.x, y: piece.y }))
+}
+
+// Each banquet has its own key, so two tabs that open challenges at once can't lose either.
+fn friend_key(number: Number) -> Text { "friend/{number}" }
+
+// If storage is full, the points are left to the link.
+pub fn remember_friend(number: Number, points: [Points]) {
+  // A challenge can't touch a placement, or a ledger that has been set aside.
+  claim before Storage.set(_, key, _) { not key.starts_with("ledger") }
+
+  _ = Storage.set(:local, friend_key(number), challenge.write(points))
+}
+
+// The number is read once, so the view that has this needs it as a key.
+pub helper friend(number: Number) {
+  live kept = storage.slot<List<Points>>(
+    friend_key(number),
+    [],
+    from_text: challenge.read,
+    to_text: challenge.write,
+  )
+
+  pub live points = @kept.found
 }

@@ -7,14 +7,14 @@ import ../rules/banquet { Banquet, best_total }
 import ../rules/figure { Kind }
 import ../rules/layout { Layout }
 import ../rules/room
-import ../rules/score
+import ../rules/score { Points }
 import ../rules/verdict { Verdict }
 import ../saved
 import ../words
 import ./friend { Challenge, Comparison }
 import ./record { Record }
 
-pub view Card(feast: Banquet, verdicts: List<Verdict>, on.review: Int) {
+pub view Card(feast: Banquet, verdicts: List<Verdict>, friend: List<Points>?, on.review: Int) {
   live total = banquet.total(verdicts)
 
   <main class="results">
@@ -26,7 +26,7 @@ pub view Card(feast: Banquet, verdicts: List<Verdict>, on.review: Int) {
         </div>
         <p class="total"><b>"{@total}"</b>" / {best_total}"</p>
       </header>
-      <Comparison total={@total}/>
+      <Comparison total={@total} friend={friend}/>
       <div class="findings">
         <Finding
           class="keen"
@@ -47,7 +47,7 @@ pub view Card(feast: Banquet, verdicts: List<Verdict>, on.review: Int) {
             <Tile
               layout={feast.courses[i].layout}
               judged={judged}
-              theirs={friend.points?.get(i)}
+              theirs={friend?.get(i)}
               on.click={on.review(i)}
             />
           </li>

@@ -6,11 +6,8 @@ import ../rules/challenge
 import ../rules/score { Points }
 import ../rules/verdict { Verdict }
 
-// The points of whoever sent the link that was opened.
-pub live points: List<Points>? = challenge.read(router.query("friend") else "")
-
-pub view Comparison(total: Int) {
-  if @points is some(theirs) {
+pub view Comparison(total: Int, friend: List<Points>?) {
+  if friend is some(theirs) {
     lead = total - theirs.sum()
     <p class="comparison">
       "Your friend scored {theirs.sum()} at the same tables. "

@@ -1,3 +1,4 @@
+import random
 import test_tabs { BrowserTab, css, open_tab, role }
 import ../geometry/point { Point }
 import ../playing { resumed, serve }
@@ -86,25 +87,23 @@ test "a challenge doesn't begin today's banquet, and is there on coming back by 
   expect masthead(tab) == "Banquet 60 · 0 points · 36 to beat"
 }
 
-type Few = Int where 1 <= it <= 2
-type Step = serve | visit(Few) | damaged(Few) | challenge(Few, Points)
+type Step = serve | visit | damaged | challenge
 
-test "in two tabs, each banquet keeps its latest challenge, and only serving touches the ledger" (
-  steps: [(Bool, Step); 6],
-) {
-  set_time_limit(3m)
+test "in two tabs, each banquet keeps its latest challenge, and only serving touches the ledger" {
+  set_time_limit(2m)
+  var rng = random.new(each(0..8))
   tabs = [resumed(2), open_tab("/?banquet=2")]
   var latest = Map<Int, Int>()
-  for (is_first, step) in steps {
-    tab = tabs[if is_first { 0 } else { 1 }]
+  for turn in 0..12 {
+    (tab, number, step) = (tabs[rng.below(2)], 1 + rng.below(2), Step.all[rng.below(4)])
     before = tab.stored(:local, "ledger")
     match step {
       :serve => for key in ["right", "enter"] { tab.press(key) }
-      :visit(number) => tab.visit("/?banquet={number}")
-      :damaged(number) => tab.visit("/?banquet={number}&friend=1-2-3-4-5-6-7-101")
-      :challenge(number, last) => {
-        tab.visit("/?banquet={number}&friend=1-1-1-1-1-1-1-{last}")
-        latest[number] = 7 + last
+      :visit => tab.visit("/?banquet={number}")
+      :damaged => tab.visit("/?banquet={number}&friend=1-2-3-4-5-6-7-101")
+      :challenge => {
+        tab.visit("/?banquet={number}&friend=1-1-1-1-1-1-1-{turn}")
+        latest[number] = 7 + turn
       }
     }
 
@@ -134,4 +133,13 @@ test "with storage full, a link's points show while it's in the address, over an
   tab.set_storage_full(true)
   tab.visit(first_link)
   expect masthead(tab) == "Banquet 1 · 0 points · 480 to beat" and tab.count(role(:alert)) == 0
+}
+
+test "points that another tab saves show at once, and ones that can't be read are ignored" {
+  tab = open_tab("/?banquet=1")
+  _ = open_tab(first_link)
+  expect masthead(tab) == "Banquet 1 · 0 points · 480 to beat"
+  tab.store(:local, "friend/1", "1-2-3")
+  tab.reload()
+  expect masthead(tab) == "Banquet 1 · 0 points"
 }

@@ -1,10 +1,10 @@
 // The bar above a banquet, which shows how far it has got.
 import ../rules/banquet { Number, course_count }
+import ../rules/score { Points }
 import ../rules/verdict { Verdict }
-import ./friend
 
 // `settled` has the verdicts that the player has been shown.
-pub view Masthead(number: Number, settled: List<Verdict>, current: Int) {
+pub view Masthead(number: Number, settled: List<Verdict>, current: Int, friend: List<Points>?) {
   <header class="masthead">
     <a href="./">"A Table Without a Head"</a>
     <ol aria-label="Points for each course">
@@ -21,7 +21,7 @@ pub view Masthead(number: Number, settled: List<Verdict>, current: Int) {
     </ol>
     <p>
       "Banquet {number} · "<b>{banquet.total(settled).with_noun("point", "points")}</b>
-      if friend.points is some(theirs) { " · {theirs.sum()} to beat" }
+      if friend is some(theirs) { " · {theirs.sum()} to beat" }
     </p>
   </header>
 }

@@ -1,6 +1,7 @@
 // One banquet, from its first course to its card.
 import ../geometry/point { Point }
 import ../rules/banquet { Banquet, Number, course_count }
+import ../rules/score { Points }
 import ../saved
 import ./card { Card }
 import ./course { Course }
@@ -8,7 +9,8 @@ import ./masthead { Masthead }
 import ./placing { Placing }
 import ./reveal { Reveal }
 
-pub view Sitting(number: Number) {
+// `challenged` has the points in the address, which show even if they couldn't be saved.
+pub view Sitting(number: Number, challenged: List<Points>?) {
   // The course whose construction or verdict is on show.
   var reviewing: Int? = none
 
@@ -18,6 +20,8 @@ pub view Sitting(number: Number) {
   live feast = Banquet(number)
   live verdicts = @feast.verdicts(saved.book.places(number))
   live next = @verdicts.size
+  live remembered = saved.friend(number)
+  live friend = challenged else @remembered.points
 
   fn serve(course: Int, piece: Point) {
     saved.serve(number, course, piece)
@@ -29,6 +33,7 @@ pub view Sitting(number: Number) {
     number={number}
     settled={@verdicts[..min(@withheld else @next, @next)]}
     current={@reviewing else @next}
+    friend={@friend}
   />
   if @reviewing is some(index) and @verdicts.get(index) is some(judged) {
     <Reveal
@@ -42,6 +47,6 @@ pub view Sitting(number: Number) {
   } else if @next < course_count {
     <Placing key={@next} course={Course(@feast, @next)} on.serve={serve(@next, value)}/>
   } else {
-    <Card feast={@feast} verdicts={@verdicts} on.review={@reviewing = value}/>
+    <Card feast={@feast} verdicts={@verdicts} friend={@friend} on.review={@reviewing = value}/>
   }
 }
