@@ -1,7 +1,8 @@
 import json
-import test_tabs { css, in_row }
-import ../playing { resumed }
-import ../rules/ledger { Ledger }
+import test_tabs { BrowserTab, css, in_row }
+import ../playing { opened, resumed }
+import ../rules/banquet { Banquet }
+import ../rules/ledger { Ledger, Placement }
 
 with test_tabs
 
@@ -29,4 +30,40 @@ test "a second banquet is averaged in" {
   tab.store(:local, "ledger", json.encode(book))
   expect tab.texts(css(".record h2")) == ["Your eye, over 2 banquets"]
   expect tab.texts(css("tr", showing: "Parallel")) == ["Parallel lines 57 1 of 2 1 of 2 50%"]
+}
+
+const teapot = "Equally far from three points"
+const far_past = Placement { x: 486.0, y: 242.0 }
+
+// Finishes banquets 1, 2 and so on with the teapot at these places, and all else on its answer.
+fn after_teapots(places: [Placement]) -> BrowserTab {
+  var book = Ledger()
+  for i, place in places {
+    for index, course in Banquet(i + 1).courses {
+      answer = Placement { x: course.layout.answer.x, y: course.layout.answer.y }
+      book.serve(i + 1, index, if course.kind == :teapot { place } else { answer })
+    }
+  }
+
+  opened(book, "/?banquet=1")
+}
+
+test "a relation whose tries are all wild has no pull, whichever way they went" {
+  tab = after_teapots([each(far_past, Placement { x: 263.6, y: 469.0 })])
+  expect tab.texts(css("tr", showing: teapot)) == ["{teapot} 2 0 of 1 0 of 1 Too wild to tell"]
+  expect tab.count(in_row(teapot, css(".bar"))) == 0 and tab.count(css(".bar")) == 7
+  expect tab.has_text(css(".record > p"), "Wild tries are left out")
+}
+
+test "a wild try is left out of the pull, and counts in the other columns" {
+  tab = after_teapots([far_past, Placement { x: 426.9, y: 405.4 }])
+  expect tab.texts(css("tr", showing: teapot)) == ["{teapot} 21 0 of 2 0 of 2 40%"]
+}
+
+test "a try that's taken for the middle counts in the pull, and so does one that's only astray" {
+  (place, row) = each(
+    (Placement { x: 452.6, y: 276.1 }, "5 0 of 1 1 of 1 100%"),
+    (Placement { x: 297.0, y: 434.9 }, "5 0 of 1 0 of 1 -100%"),
+  )
+  expect after_teapots([place]).texts(css("tr", showing: teapot)) == ["{teapot} {row}"]
 }
