@@ -1,5 +1,6 @@
 import ../geometry/point { Point }
 import ./ledger { Placement }
+import ./puzzle
 
 // Puts every piece this fraction of the way from its answer to its simple middle.
 pub fn play(edit book: Ledger, number: banquet.Number, pull: F64, courses: Int = 8) {
@@ -50,4 +51,33 @@ test "an average is rounded to the nearest point" {
   half = verdict.judge(teapot, teapot.layout.answer + Point { x: 25.0 })
   expect habit(:teapot, [perfect, perfect, half])?.average_points == 83
   expect habit(:teapot, [perfect, half, half])?.average_points == 67
+}
+
+type Across = Int where -200 <= it <= 200
+
+// The pull by the law of cosines, or none for a try that says nothing about the middle.
+fn telling_pull(answer: Point, middle: Point, judged: Verdict) -> F64? {
+  (miss, apart) = (judged.piece.distance(answer), middle.distance(answer))
+  if judged.sight == :astray and miss.round() > 1.5 * apart.round() { return none }
+  beyond = judged.piece.distance(middle)
+  ((miss * miss + apart * apart - beyond * beyond) / (2.0 * apart * apart)).clamp(-1.0, 1.0)
+}
+
+test "wherever the pieces go, the pull is the average of the tries that aren't wild" (
+  seed: u32,
+  kind: Kind,
+  steps: [(Across, Across); 3],
+) {
+  task = puzzle.dealt(kind, seed)
+  (answer, middle) = (task.layout.answer, task.layout.middle)
+  tries = steps.map(((x, y)) => verdict.judge(task, answer + Point { x: F64(x), y: F64(y) }))
+  pulls = tries.filter_map(judged => telling_pull(answer, middle, judged))
+  found = habit(kind, tries) else panic("there are three tries")
+  average = if pulls.is_empty() {
+    none
+  } else {
+    (100.0 * pulls.sum() / F64(pulls.size)).round().to_int()
+  }
+
+  expect found.tries == 3 and found.pull_percent == average
 }
