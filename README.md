@@ -18,8 +18,6 @@ The spec doesn't settle these, so each says what the page does today.
 
 - **Should "Another banquet" know the date?** It counts back from the banquet just played. After one
   that's two or more days ahead, it offers a day that's still to come. It could count back from today.
-- **Should a piece far beyond the middle count as pulled to it?** The record gives it a pull of 100%,
-  though the card calls it astray. Such pieces could be left out of that average.
 - **Should a player be told when her saved games can't be read?** One bad entry starts her afresh
   without a word, and the old text is kept under "ledger.unread". That takes a hand edit, or another
   program on the same site that uses the key "ledger". The page could say so, or keep the good entries.
@@ -52,6 +50,11 @@ or by Enter. After the verdict, **Put it right** shows the table as it should ha
 - Within 12 cm, you saw it truly. You took it for the middle if your piece is nearer to the middle
   than to the answer, and no further from the middle than half the distance between the two.
   Otherwise you were close within 30 cm, and astray beyond that.
+- A try is *wild* if it's astray, and its miss is more than one and a half times the distance from
+  the answer to the simple middle, both in whole centimeters. Its direction doesn't matter. The record
+  leaves wild tries out of the pull, and counts them in every other column. If all of a relation's
+  tries are wild, its pull reads "Too wild to tell". That sorts as lower than any figure, so it's last
+  when the highest pull is first, and first the other way round.
 - A piece starts at least 40 cm from the answer, and at least 50 cm from the simple middle.
 - Lengths are read to 1 cm, angles to 0.1° and areas to 0.1%. Any difference that shows is an
   insult. If two guests are exactly as badly off, the first in the list speaks.
@@ -127,9 +130,12 @@ is only tested, on all 9999 of them.
   before rounding too. One that's right on the middle is always caught, and earns at most 20 points.
   Picking out the tasks for each of the card's two lists finds exactly those that were judged that
   way, and a row of the record counts exactly the matching verdicts that it's given.
+- Proved: a try is wild exactly as "Playing" says. Picking out the tries for the pull drops just the
+  wild ones, and never one that's taken for the middle. A row has no pull exactly when all of its
+  tries are wild.
 - Only tested: that each simple middle is the one listed above, and that every piece starts where it
-  would be judged astray, both on every table. So are finding the record's verdicts, its averages, and
-  all that's drawn.
+  would be judged astray, both on every table. So are finding the record's verdicts, its averages,
+  its order, and all that's drawn.
 
 **The whole game can be played by keyboard.**
 - Only tested: a banquet is played by keys alone, from the invitation to a challenge. On every table,

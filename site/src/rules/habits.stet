@@ -11,8 +11,9 @@ pub data Habit {
   average_points: Int,
   times_keen: Int,
   times_middling: Int,
-  // How much of the way to the simple middle the piece goes on average, from -100 to 100.
-  pull_percent: Int,
+  // How much of the way to the simple middle the piece goes on average, from -100 to 100. It's
+  // none if every try was wild.
+  pull_percent: Int?,
 }
 
 // Only whole banquets count, so that every kind of task has been tried equally often.
@@ -36,17 +37,39 @@ fn habit(kind: Kind, verdicts: [Verdict]) -> Habit? {
         == verdicts.count(judged => judged.kind == kind and judged.sight == :middling)
   }
 
+  claim if result is some(found) {
+    (found.pull_percent is none)
+      == every judged in verdicts { judged.kind != kind or judged.is_wild }
+  }
+
   tries = verdicts.filter(judged => judged.kind == kind)
   if tries.is_empty() { return none }
-
-  // Each pull is limited, so that one wild guess can't outweigh several careful ones.
-  pull = tries.sum(judged => judged.pull.clamp(-1.0, 1.0)) / F64(tries.size)
   Habit {
     kind,
     tries: tries.size,
     average_points: (2 * banquet.total(tries) + tries.size) / (2 * tries.size),
     times_keen: tries.count(judged => judged.sight == :keen),
     times_middling: tries.count(judged => judged.sight == :middling),
-    pull_percent: (100.0 * pull).round().to_int_clamped(-100, 100),
+    pull_percent: average_pull(telling(tries)),
   }
+}
+
+// The tries that count in the pull.
+fn telling(tries: [Verdict]) -> List<Verdict> {
+  claim result.size == tries.count(judged => not judged.is_wild)
+  claim every judged in result { not judged.is_wild }
+
+  // A try that's taken for the middle is never left out.
+  claim result.count(judged => judged.sight == :middling)
+    == tries.count(judged => judged.sight == :middling)
+
+  tries.filter(judged => not judged.is_wild)
+}
+
+fn average_pull(tries: [Verdict]) -> Int? {
+  if tries.is_empty() { return none }
+
+  // Each pull is limited, so that one poor guess can't outweigh several careful ones.
+  pull = tries.sum(judged => judged.pull.clamp(-1.0, 1.0)) / F64(tries.size)
+  (100.0 * pull).round().to_int_clamped(-100, 100)
 }

@@ -20,24 +20,24 @@ test "habits are averaged over the finished banquets, and leave out one that's h
   found = habits(finished_verdicts(book))
   expect found.map(row => row.kind) == Kind.all.map(kind => kind)
   for row in found {
-    expect (row.tries, row.times_keen, row.times_middling, row.pull_percent) == (3, 1, 2, 67)
+    expect (row.tries, row.times_keen, row.times_middling) == (3, 1, 2) and row.pull_percent == 67
   }
 }
 
-test "a wild guess pulls no harder than the middle itself" {
+test "a guess that overshoots pulls no harder than the middle itself" {
   var book = Ledger()
   play(edit book, 1, 1.4)
   expect habits(finished_verdicts(book)).all(row => row.pull_percent == 100)
 }
 
-test "nor does a wild guess that's away from the middle" {
+test "nor does one that's as far away from the middle" {
   var book = Ledger()
   play(edit book, 1, -1.4)
   expect habit(:teapot, finished_verdicts(book))?.pull_percent == -100
 }
 
 // The average is limited too, so only a mix of guesses shows that each one is.
-test "one wild guess doesn't outweigh a careful one" {
+test "one poor guess doesn't outweigh a careful one" {
   (pull, percent) = each((1.4, 50), (-1.4, -50))
   var book = Ledger()
   play(edit book, 1, pull)

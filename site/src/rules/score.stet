@@ -43,3 +43,8 @@ pub fn sight(miss: Centimeters, to_middle: Centimeters, apart: Centimeters) -> S
   if to_middle < miss and 2 * to_middle <= apart { return :middling }
   if miss <= close_miss { :close } else { :astray }
 }
+
+// A wild try is too far out, in any direction, to say whether the middle pulled it.
+pub fn is_wild(sight: Sight, miss: Centimeters, apart: Centimeters) -> Bool {
+  sight == :astray and 2 * miss > 3 * apart
+}

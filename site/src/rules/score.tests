@@ -13,3 +13,11 @@ test "a wild guess isn't blamed on the middle just for being on that side" {
   expect sight(90, 30, 60) == :middling
   expect sight(91, 31, 60) == :astray
 }
+
+test "a try is wild beyond one and a half times the way to the middle, and only if it's astray" {
+  expect not is_wild(:astray, 90, 60) and is_wild(:astray, 91, 60)
+  expect not is_wild(:astray, 118, 79) and is_wild(:astray, 119, 79)
+
+  // Rounding lets a piece that far out be taken for the middle.
+  expect not is_wild(sight(91, 30, 60), 91, 60)
+}

@@ -18,6 +18,7 @@ pub type Verdict {
   pub readonly sight: Sight,
   // How far the piece went toward the simple middle, where the answer is 0 and the middle is 1.
   pub readonly pull: F64,
+  pub readonly is_wild: Bool,
 }
   claim @complaint == complaint.complaint(@readings, @kind.wish)
   // No guest has reason to think herself worse off than the one who objects.
@@ -31,6 +32,7 @@ pub type Verdict {
     }
   }
   claim @points == score.points(@miss)
+  claim if @is_wild { @sight == :astray }
 
 // The figure that a guest is shown, as in "214 cm".
 pub fn Verdict.figure(self, seat: Int) -> Text {
@@ -49,6 +51,8 @@ pub fn judge(puzzle: Puzzle, place: Point) -> Verdict {
   claim F64(result.miss) == apart(result.piece, answer).round()
   claim result.sight
     == score.sight(result.miss, between(result.piece, middle), between(middle, answer))
+  claim result.is_wild
+    == (result.sight == :astray and result.miss > between(middle, answer) * 3 / 2)
 
   // Rounding never gets a player accused of choosing the middle.
   claim if result.sight == :middling { apart(result.piece, middle) < apart(result.piece, answer) }
@@ -62,6 +66,8 @@ pub fn judge(puzzle: Puzzle, place: Point) -> Verdict {
   miss = between(piece, layout.answer)
   to_middle = between(piece, layout.middle)
   proof rounding_keeps_order(apart(piece, middle), apart(piece, answer), to_middle, miss)
+  middle_miss = between(layout.middle, layout.answer)
+  sight = score.sight(miss, to_middle, middle_miss)
   lure = layout.middle - layout.answer
   Verdict {
     kind: puzzle.kind,
@@ -71,8 +77,9 @@ pub fn judge(puzzle: Puzzle, place: Point) -> Verdict {
     readings,
     miss,
     points: score.points(miss),
-    sight: score.sight(miss, to_middle, between(layout.middle, layout.answer)),
+    sight,
     pull: (piece - layout.answer).dot(lure) / lure.dot(lure),
+    is_wild: score.is_wild(sight, miss, middle_miss),
   }
 }
 

@@ -6,7 +6,11 @@ import ../rules/habits
 import ../saved
 import ../words
 
-data Row { relation: Text, points: Int, keen: Int, middling: Int, pull: Int }
+// A row with no pull sorts as lower than any that has one. The table would put a blank last, even
+// after the highest.
+const below_every_pull = -101
+
+data Row { relation: Text, points: Int, keen: Int, middling: Int, pull: Int?, pull_rank: Int }
 Row is fields.Fields
 
 pub view Record() {
@@ -18,6 +22,7 @@ pub view Record() {
     keen: habit.times_keen,
     middling: habit.times_middling,
     pull: habit.pull_percent,
+    pull_rank: habit.pull_percent else below_every_pull,
   })
 
   live columns = [
@@ -25,21 +30,27 @@ pub view Record() {
     data_table.column("points", "Average points"),
     data_table.column("keen", "Seen truly", cell_class: "wide-only"),
     data_table.column("middling", "Taken for the middle", cell_class: "wide-only"),
-    data_table.column("pull", "Pull to the middle"),
+    data_table.column("pull_rank", "Pull to the middle"),
   ]
   live table = data_table.table(@rows, row => row.relation, @columns, default_sort: "-points")
 
   <section class="menu-card record">
     <h2>"Your eye, over {@banquets.with_noun("banquet", "banquets")}"</h2>
     <p>
-      "A pull of 0% is the fair spot, and 100% is the simple middle. Below 0%, you shy away from it."
+      "A pull of 0% is the fair spot, and 100% is the simple middle. Below 0%, you shy away from it. "
+      "Wild tries are left out of the pull: those that are astray by more than one and a half times "
+      "the distance between the two."
     </p>
     <data_table.Table table={@table} label="Your habits">
       view cell(row, field) {
         match field {
           "keen" => "{row.keen} of {@banquets}"
           "middling" => "{row.middling} of {@banquets}"
-          "pull" => <Pull percent={row.pull}/>
+          "pull_rank" => if row.pull is some(percent) {
+            <Pull percent={percent}/>
+          } else {
+            "Too wild to tell"
+          }
           else => "{@table.cell_text(row, field)}"
         }
       }

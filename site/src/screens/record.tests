@@ -1,5 +1,5 @@
 import json
-import test_tabs { BrowserTab, css, in_row }
+import test_tabs { BrowserTab, css, in_row, wait }
 import ../playing { opened, resumed }
 import ../rules/banquet { Banquet }
 import ../rules/ledger { Ledger, Placement }
@@ -66,4 +66,27 @@ test "a try that's taken for the middle counts in the pull, and so does one that
     (Placement { x: 297.0, y: 434.9 }, "5 0 of 1 0 of 1 -100%"),
   )
   expect after_teapots([place]).texts(css("tr", showing: teapot)) == ["{teapot} {row}"]
+}
+
+test "by pull, a row that's too wild to tell sorts as lower than even -100%" {
+  var book = Ledger()
+  for index, course in Banquet(1).courses {
+    place = course.layout.answer.toward(
+      course.layout.middle,
+      if course.kind == :cake { -1.2 } else { 0.0 },
+    )
+    book.serve(
+      1,
+      index,
+      if course.kind == :teapot { far_past } else { Placement { x: place.x, y: place.y } },
+    )
+  }
+
+  tab = opened(book, "/?banquet=1")
+  tab.click("Pull to the middle")
+  rising = tab.texts(css(".record tbody tr > :last-child"))
+  expect rising[..3] == ["Too wild to tell", "-100%", "0%"]
+  wait(1s)
+  tab.click("Pull to the middle")
+  expect tab.texts(css(".record tbody tr > :last-child")) == rising.reversed()
 }
