@@ -1,5 +1,5 @@
 import json
-import test_tabs { css, open_tab }
+import test_tabs { BrowserTab, css, open_blank_tab, open_tab }
 import ../geometry/point { Point }
 import ../playing { is_at, moves, put, resumed, serve }
 import ../rules/ledger { Ledger }
@@ -84,4 +84,28 @@ test "a ledger that can't be read is treated as empty" {
   tab.store(:local, "ledger", "not a ledger")
   tab.reload()
   expect tab.texts(css("h1")) == ["The Runner"]
+}
+
+const afresh = "Your saved banquets couldn't be read, so you're starting afresh."
+
+fn with_ledger(text: Str) -> BrowserTab {
+  tab = open_blank_tab()
+  tab.store(:local, "ledger", text)
+  tab
+}
+
+test "a player is told that her saves can't be read, until she serves a course" {
+  expect not open_tab(each("/", "/?banquet=1"), browser: "new").is_visible(afresh)
+  tab = with_ledger("garbage")
+  for address in ["/", "/?banquet=1", "/?banquet=1&friend=1-2-3-4-5-6-7-8", "/?banquet=1"] {
+    tab.visit(address)
+    expect tab.is_visible(afresh) and tab.stored(:local, "ledger") == "garbage"
+  }
+
+  for key in ["right", "enter"] { tab.press(key) }
+  expect not tab.is_visible(afresh) and tab.stored(:local, "ledger.unread") == "garbage"
+  for address in ["/?banquet=1", "/"] {
+    tab.visit(address)
+    expect not tab.is_visible(afresh)
+  }
 }
