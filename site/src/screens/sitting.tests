@@ -1,5 +1,5 @@
 import json
-import test_tabs { BrowserTab, css, open_blank_tab, open_tab }
+import test_tabs { BrowserTab, css, open_blank_tab, open_tab, wait }
 import ../geometry/point { Point }
 import ../playing { is_at, moves, put, resumed, serve }
 import ../rules/ledger { Ledger }
@@ -108,4 +108,53 @@ test "a player is told that her saves can't be read, until she serves a course" 
     tab.visit(address)
     expect not tab.is_visible(afresh)
   }
+}
+
+// This is a ledger as the page has always written it.
+const old_save = `{"sittings":[[1,[{"x":528.5,"y":337},{"x":400,"y":300}]]]}`
+
+test "a saved game either opens as it was, or the player is told" {
+  text = each(
+    old_save,
+    "",
+    "[]",
+    old_save[..30],
+    old_save.replace("400", "900"),
+    old_save.replace("[[1,", "[[0,"),
+  )
+  tab = with_ledger(text)
+  tab.visit("/")
+  expect tab.is_visible(afresh) == (text != old_save)
+  tab.visit("/?banquet=1")
+  expect tab.is_visible(afresh) == (text != old_save)
+  expect tab.texts(css(".masthead b")) == [if text == old_save { "27 points" } else { "0 points" }]
+}
+
+test "the notice goes once a course is served, even if that can't be saved" {
+  tab = with_ledger("garbage")
+  tab.set_storage_full(true)
+  tab.visit("/?banquet=1")
+  expect tab.is_visible(afresh)
+  for key in ["right", "enter"] { tab.press(key) }
+  for target in ["Skip to the verdict", "Next course", "A Table Without a Head"] {
+    wait(1s)
+    tab.click(target)
+    expect not tab.is_visible(afresh)
+  }
+}
+
+test "the notice is in view on a phone" {
+  tab = with_ledger("garbage")
+  tab.visit(each("/", "/?banquet=1"))
+  tab.resize(390, 700)
+  notice = tab.bounding_box(css(".alert", text: afresh))
+  expect notice.y >= 0.0 and notice.y + notice.height <= tab.bounding_box(css(".stage")).y
+}
+
+test "a tab that still has the games doesn't say that they're gone, and saves them again" {
+  tab = resumed(2)
+  tab.store(:local, "ledger", "garbage")
+  expect not tab.is_visible(afresh)
+  for key in ["right", "enter"] { tab.press(key) }
+  expect json.decode<Ledger>(tab.stored(:local, "ledger") else "").served(1).size == 3
 }
