@@ -12,16 +12,6 @@ confuse with the simple middle.
 
 It's written in Stet, whose pages are experimental. It has been tried only in Chromium.
 
-## Open questions
-
-The spec doesn't settle these, so each says what the page does today.
-
-- **Should "Another banquet" know the date?** It counts back from the banquet just played. After one
-  that's two or more days ahead, it offers a day that's still to come. It could count back from today.
-- **Should a player be told when her saved games can't be read?** One bad entry starts her afresh
-  without a word, and the old text is kept under "ledger.unread". That takes a hand edit, or another
-  program on the same site that uses the key "ledger". The page could say so, or keep the good entries.
-
 ## Playing
 
 Drag the piece, or move it with the arrow keys (finely with Shift), and then serve it by the button
@@ -65,6 +55,11 @@ or by Enter. After the verdict, **Put it right** shows the table as it should ha
 - A course is served once. Placements are saved in the browser, so a reload goes on to the next
   course, and a finished banquet shows its card. The record under the card covers finished banquets.
   A piece that hasn't been served isn't saved, and a browser that's killed can lose its last minute.
+- While the saved games can't be read, the invitation and the banquet say so, and you start afresh.
+  The notice goes once you serve a course, and the old text is then set aside under "ledger.unread".
+  A tab that had already read the games goes on with them, and shows no notice.
+- **Another banquet** counts back from the one just played, to one that you haven't begun. It doesn't
+  know the date, since any banquet can be chosen by number.
 
 ## The rules, and how they're kept
 

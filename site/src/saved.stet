@@ -9,6 +9,9 @@ import ./rules/score { Points }
 live slot = storage.slot("ledger", Ledger())
 pub live book = @slot.value
 
+// A tab that has placements goes on with them, even if what's in storage can't be read.
+pub live is_starting_afresh = @slot.is_unreadable and @slot.found is none
+
 pub fn serve(number: Number, course: Int, piece: Point) {
   @slot.change(it => it.serve(number, course, Placement { x: piece.x, y: piece.y }))
 }

@@ -4,6 +4,7 @@ import router
 import time
 import ../rules/banquet { Number, course_count, last_number }
 import ../saved
+import ./afresh { AfreshNotice }
 import ./demonstration { Demonstration }
 
 fn todays_banquet() -> Number {
@@ -36,6 +37,7 @@ pub view Invitation(is_lost: Bool) {
         <p class="instruction">
           "The delegates will take offense at the smallest inequality, and you may not measure."
         </p>
+        <AfreshNotice/>
       </header>
       <section class="notes">
         <ol>

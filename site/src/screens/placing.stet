@@ -8,6 +8,7 @@ import ../geometry/point { Point }
 import ../rules/room
 import ../rules/steering
 import ../words
+import ./afresh { AfreshNotice }
 import ./course { Course, Heading }
 
 // A finger that lands this near the piece carries it from the side, so as not to hide it.
@@ -96,7 +97,10 @@ pub view Placing(course: Course, on.serve: Point) {
       </svg>
     </div>
     <div class="menu-card">
-      <Heading course={course}><p class="instruction">{@wording.instruction}</p></Heading>
+      <Heading course={course}>
+        <p class="instruction">{@wording.instruction}</p>
+        <AfreshNotice/>
+      </Heading>
       <section class="notes">
         <Watchers course={course}/>
         <button class="primary onward" disabled={@moved_to is none} on.click={serve()}>
