@@ -1,8 +1,9 @@
-import test_tabs { BrowserTab, becomes_true, css, wait }
+import test_tabs { BoundingBox, BrowserTab, becomes_true, css, wait }
 import ../geometry/point { Point }
 import ../geometry/segment { Segment }
 import ../playing { at_course, is_at, moves, put, resumed, serve }
 import ../rules/figure { Kind }
+import ../rules/room
 
 with test_tabs
 
@@ -272,4 +273,33 @@ test "a verdict comes into view, however far the page had been scrolled" {
   }
 
   expect obscured(tab, 390, 700) is none and tab.bounding_box(css(".masthead")).y == 0.0
+}
+
+// A box takes no notice of a clip, so a clipped stroke's is cut to the clip's top and bottom here.
+fn inked(tab: BrowserTab) -> List<BoundingBox> {
+  boxes = tab.bounding_boxes(css(".stroke"))
+  if tab.count(css("[clip-path='url(#room)'] .stroke")) == 0 { return boxes }
+  stage = tab.bounding_box(css(".stage > svg"))
+  [y, height] = ["y", "height"].map(name => {
+    units = tab.attribute(css("#room rect"), name)?.to_float() else panic("the clip has no {name}")
+    units * stage.height / room.height
+  }) else panic("there are two")
+
+  boxes.map(box => {
+    (top, bottom) = (max(box.y, stage.y + y), min(box.y + box.height, stage.y + y + height))
+    BoundingBox { ..box, y: top, height: max(bottom - top, 0.0) }
+  })
+}
+
+fn are_words_crossed(tab: BrowserTab) -> Bool {
+  lines = inked(tab)
+  tab.bounding_boxes(css(".masthead > *, .legend"))
+    .any(text => lines.any(line => line.overlaps(text)))
+}
+
+test "banquet 8's cake and border keep their lines off the masthead and the legend" {
+  tab = at_course(8, each(Kind.cake, Kind.border))
+  serve(tab, room.center)
+  wait(1s)
+  expect not are_words_crossed(tab)
 }
