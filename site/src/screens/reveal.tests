@@ -303,3 +303,17 @@ test "banquet 8's cake and border keep their lines off the masthead and the lege
   wait(1s)
   expect not are_words_crossed(tab)
 }
+
+test "no task's lines cross those words in any shape of window, while they're drawn or after" {
+  set_time_limit(2m)
+  tab = at_course(8, Kind.all[each(0..Kind.all.size)])
+  tab.set_frame_rate(10)
+  for key in ["right", "enter"] { tab.press(key) }
+  expect becomes_true(12s, () => tab.count(css(".stage > svg .fair")) == 1)
+  expect tab.is_visible("Skip to the verdict") and not are_words_crossed(tab)
+  wait(2s)
+  for (width, height) in [(1920, 1080), (390, 700), (844, 390), (568, 320)] {
+    tab.resize(width, height)
+    expect tab.is_visible(css(".legend")) and not are_words_crossed(tab)
+  }
+}
