@@ -1,7 +1,7 @@
 .setting { transition: opacity 0.5s }
 .dimmed { opacity: 0.55 }
 
-.key { position: absolute; inset: auto 0 -1.1rem; transition: opacity 0.5s }
+.key { position: absolute; inset: 100% 0 auto; transition: opacity 0.5s }
 .waiting { visibility: hidden; opacity: 0 }
 
 .stages { margin: 0.4rem 0 0; padding-left: 1.3rem; color: var(--faded-ink); line-height: 1.35 }

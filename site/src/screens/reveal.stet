@@ -52,7 +52,14 @@ pub view Reveal(course: Course, judged: Verdict, onward: Str, on.verdict, on.don
             <g class="setting" class.dimmed={@is_drawing}>
               <Setting layout={@layout} piece={@shown.piece} is_served={true}/>
             </g>
-            <Drawing timeline={@timeline} time={edit @time}/>
+            // When the camera comes back in, lines that left the room would cross the words above
+            // it and below it. At the sides they may run on.
+            <clipPath id="room">
+              <rect x={-room.width} y="0" width={3.0 * room.width} height={room.height}/>
+            </clipPath>
+            <g clip-path={if not @is_drawing { "url(#room)" }}>
+              <Drawing timeline={@timeline} time={edit @time}/>
+            </g>
             if not @is_drawing {
               <Reactions layout={@layout} guests={course.guests} shown={@shown}/>
               <MiddleMark at={@layout.middle}/>
