@@ -1,4 +1,5 @@
 import test_tabs { css }
+import ../cast { Delegate }
 import ../playing { at_course, serve }
 import ../rules/figure { Kind }
 import ../rules/room
@@ -30,3 +31,6 @@ test "banquet 8's border has a lilac share and a blue one" with test_tabs {
     expect tab.count(css(".gauge[fill='{color}'] .share")) == 1 and looks_true(color)
   }
 }
+
+// The slices of an angle are shares too, and have the same style.
+test "any guest's share looks her color" (who: Delegate) { expect looks_true(who.color) }
