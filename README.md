@@ -49,7 +49,8 @@ or by Enter. After the verdict, **Put it right** shows the table as it should ha
 - Lengths are read to 1 cm, angles to 0.1° and areas to 0.1%. Any difference that shows is an
   insult. If two guests are exactly as badly off, the first in the list speaks.
 - A guest's bare wood runs from the cloth to the closest part of her edge, which may be its end.
-- Construction lines never cross the masthead or the legend.
+- Construction lines never cross the masthead or the legend. Each share, of an area or an angle, is
+  filled with its guest's color.
 - On an upright phone of 390 by 700 or larger, a verdict shows the table with its guests, the points,
   the label, the whole objection and the button that goes on, all at once. To make room, the table
   may shrink, and the instruction goes once the piece is served. The rest may need scrolling.

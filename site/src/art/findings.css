@@ -5,7 +5,7 @@ path { stroke-linecap: round; stroke-linejoin: round }
 
 .tape { stroke-width: 4 }
 .arm { stroke-width: 1.5; opacity: 0.7 }
-.share { stroke-width: 2; fill-opacity: 0.36 }
+.share { stroke-width: 2; fill-opacity: 0.92 }
 
 text { fill: var(--ink); font-size: 17px; font-weight: 700; text-anchor: middle; dominant-baseline: central }
 .place-card rect { stroke: #0006 }

@@ -10,7 +10,7 @@ import ./bubble
 import ./furniture { head_of }
 import ./svg
 
-// These go under the piece.
+// These go under the piece, and under the guests, whom a share would hide.
 pub view Measurements(guests: List<Delegate>, shown: Verdict) {
   for seat, gauge in shown.gauges key seat { <Measurement gauge={gauge} who={guests[seat]}/> }
 }

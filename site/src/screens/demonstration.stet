@@ -56,7 +56,7 @@ view Example(sample: Puzzle, turn: Int, on.done) {
       moods={cast.moods(@shown.complaint, @guests.size)}
       watching={@shown.piece}
     >
-      <Measurements guests={@guests} shown={@shown}/>
+      view underlay() { <Measurements guests={@guests} shown={@shown}/> }
       <Setting layout={@layout} piece={@shown.piece} is_served={true}/>
       <Reactions layout={@layout} guests={@guests} shown={@shown}/>
       <Drawing timeline={@timeline} time={edit @time}/>

@@ -1,6 +1,10 @@
 .setting { transition: opacity 0.5s }
 .dimmed { opacity: 0.55 }
 
+/* The Border's pale shares cover the table, so its lines need an ink that shows on them too. */
+.partitioned :global(.faded) { opacity: 0.6 }
+.partitioned :global(.faded .stroke) { stroke: #7c7261 }
+
 .key { position: absolute; inset: 100% 0 auto; transition: opacity 0.5s }
 .waiting { visibility: hidden; opacity: 0 }
 

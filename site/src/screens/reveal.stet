@@ -44,11 +44,13 @@ pub view Reveal(course: Course, judged: Verdict, onward: Str, on.verdict, on.don
   }
 
   <main class="course">
-    <div class="stage">
+    <div class="stage" class.partitioned={course.puzzle.kind == :border}>
       <svg viewBox="0 0 {room.width} {room.height}" role="group" aria-label="The table">
         <Framed camera={if @is_drawing { @timeline.camera() } else { Camera {} }}>
           <Scene layout={@layout} guests={course.guests} moods={@moods} watching={@shown.piece}>
-            if not @is_drawing { <Measurements guests={course.guests} shown={@shown}/> }
+            view underlay() {
+              if not @is_drawing { <Measurements guests={course.guests} shown={@shown}/> }
+            }
             <g class="setting" class.dimmed={@is_drawing}>
               <Setting layout={@layout} piece={@shown.piece} is_served={true}/>
             </g>
