@@ -1,5 +1,8 @@
-import test_tabs { css }
-import ../playing { is_at, resumed }
+import test_tabs { BrowserTab, css }
+import ../playing { is_at, opened, resumed }
+import ../rules/banquet { Number }
+import ../rules/habits
+import ../rules/ledger { Ledger }
 
 with test_tabs
 
@@ -34,4 +37,22 @@ test "another banquet starts from nothing, and Back returns to the card" {
     and tab.count(css(".playable")) == 1
   tab.back()
   expect tab.texts(css(".total")) == ["357 / 800"]
+}
+
+// The card, with every piece this fraction of the way from its answer to its simple middle.
+fn card_of(number: Number, pull: F64) -> BrowserTab {
+  var book = Ledger()
+  habits.play(edit book, number, pull)
+  opened(book, "/?banquet={number}")
+}
+
+// Whatever a sketch draws last is on top of all the rest.
+fn topmost(course: Int) -> Text {
+  ".tiles li:nth-child({course + 1}) .tile > svg > :last-child"
+}
+
+test "the marks don't hide where banquet 8's cake was put" {
+  cake = Banquet(8).courses[5].layout
+  place = cake.answer.toward(cake.middle, 0.4)
+  expect is_at(card_of(8, 0.4), topmost(5), place.x, place.y)
 }
