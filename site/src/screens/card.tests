@@ -56,3 +56,18 @@ test "the marks don't hide where banquet 8's cake was put" {
   place = cake.answer.toward(cake.middle, 0.4)
   expect is_at(card_of(8, 0.4), topmost(5), place.x, place.y)
 }
+
+test "in every sketch the piece is on top, and both marks show round it, even if it's on one" {
+  pull = each(0.0, 0.5, 1.0)
+  tab = card_of(8, pull)
+  tab.resize(390, 700)
+  for i, course in Banquet(8).courses {
+    place = course.layout.answer.toward(course.layout.middle, pull)
+    expect is_at(tab, topmost(i), place.x, place.y)
+    piece = tab.bounding_box(css(topmost(i)))
+    expect piece.width >= 5.0
+    for mark in [".fair", ".middle"] {
+      expect tab.bounding_box(css(".tiles li:nth-child({i + 1}) {mark}")).width >= piece.width + 3.0
+    }
+  }
+}
