@@ -50,7 +50,8 @@ or by Enter. After the verdict, **Put it right** shows the table as it should ha
   insult. If two guests are exactly as badly off, the first in the list speaks.
 - A guest's bare wood runs from the cloth to the closest part of her edge, which may be its end.
 - Construction lines never cross the masthead or the legend. Each share, of an area or an angle, is
-  filled with its guest's color.
+  filled with its guest's color. In the card's sketches, a blue dot on top of the two marks shows
+  where you put the piece.
 - On an upright phone of 390 by 700 or larger, a verdict shows the table with its guests, the points,
   the label, the whole objection and the button that goes on, all at once. To make room, the table
   may shrink, and the instruction goes once the piece is served. The rest may need scrolling.

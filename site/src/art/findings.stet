@@ -70,8 +70,8 @@ pub view MiddleMark(at: Point) {
   </g>
 }
 
-// Says what the two marks are.
-pub view Legend() {
+// Says what the two marks are, and `children` may add to them.
+pub view Legend(children: view() = view() {}) {
   <p class="legend">
     <span>
       <svg viewBox="-15 -15 30 30" aria-hidden="true"><FairMark at={Point {}}/></svg>"The fair spot"
@@ -80,6 +80,7 @@ pub view Legend() {
       <svg viewBox="-15 -15 30 30" aria-hidden="true"><MiddleMark at={Point {}}/></svg>
       "The simple middle"
     </span>
+    children()
   </p>
 }
 

@@ -18,6 +18,9 @@ h1 { font-size: clamp(1.6rem, 5vw, 2.2rem); font-weight: 400; line-height: 1.1; 
 .tile { display: grid; grid-template: auto 1fr / minmax(0, 1fr); gap: 0; overflow: hidden; padding: 0; border-radius: 5px; text-align: left; white-space: normal }
 .tile > svg { width: 100%; height: 8.2rem; background: var(--carpet) }
 .wood { fill: #7b482d }
+.yours { fill: #35c8ff; stroke: #1c0f09; stroke-width: 1.5 }
+/* At this size, a bright dish would only blur the marks that lie on it. */
+.tile :global(.piece:not(:has(.cloth))) { opacity: 0.35 }
 .caption { display: grid; grid-template-columns: 1fr auto; gap: 0.15rem 0.3rem; align-items: center; justify-items: start; padding: 0.35rem 0.6rem }
 .relation { grid-column: span 2; font-size: 0.88rem; line-height: 1.2 }
 .theirs { grid-column: span 2; color: var(--faded-ink); font-size: 0.8rem }

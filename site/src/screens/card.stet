@@ -54,7 +54,11 @@ pub view Card(feast: Banquet, verdicts: List<Verdict>, friend: List<Points>?, on
         }
       </ol>
       <footer>
-        <Legend/>
+        <Legend>
+          <span>
+            <svg viewBox="-12 -12 24 24" aria-hidden="true"><PieceMark/></svg>"Your piece"
+          </span>
+        </Legend>
         <Challenge number={feast.number} verdicts={verdicts}/>
         <a class="button primary" href="?banquet={saved.book.unopened(feast.number)}">
           "Another banquet"
@@ -92,12 +96,16 @@ view Tile(layout: Layout, judged: Verdict, theirs: Int?, on.click) {
   </button>
 }
 
+// It's smaller than the other two marks, so that it can lie on either without hiding it.
+view PieceMark() { <circle class="yours" r="5.5"/> }
+
 // The table without its guests, cropped to leave out their aisle.
 view Sketch(layout: Layout, piece: Point) {
   <svg viewBox="50 55 {room.width - 100.0} {room.height - 110.0}" aria-hidden="true">
     <path class="wood" d={svg.outline(layout.table.corners)}/>
     <Setting layout={layout} piece={piece} is_served={true}/>
-    <g transform="{svg.moved_to(layout.middle)} scale(2.4)"><MiddleMark at={Point {}}/></g>
+    <g transform="{svg.moved_to(layout.middle)} scale(3)"><MiddleMark at={Point {}}/></g>
     <g transform="{svg.moved_to(layout.answer)} scale(2.4)"><FairMark at={Point {}}/></g>
+    <g transform="{svg.moved_to(piece)} scale(2.4)"><PieceMark/></g>
   </svg>
 }
