@@ -135,6 +135,12 @@ is only tested, on all 9999 of them.
   would be judged astray, both on every table. So are finding the record's verdicts, its averages,
   its order, and all that's drawn.
 
+**What's shown can be seen.**
+- Only tested: that each task's verdict fits, in seven upright windows, that lines keep off the words,
+  that shares keep their colors, and that a sketch shows its three places. Those tests go by boxes and
+  style sheets, and read no pixels. The phone's layout leaves about 40 pixels for wider fonts.
+- Only tested: the notice about saves that can't be read, and that an older save still opens.
+
 **The whole game can be played by keyboard.**
 - Only tested: a banquet is played by keys alone, from the invitation to a challenge. On every table,
   each arrow key moves a piece that's at the answer by a whole step, and its opposite takes it back.
