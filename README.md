@@ -64,6 +64,40 @@ or by Enter. After the verdict, **Put it right** shows the table as it should ha
 - **Another banquet** counts back from the one just played, to one that you haven't begun. It doesn't
   know the date, since any banquet can be chosen by number.
 
+## Rehearsing
+
+A *rehearsal* is six tables of one task: a warm-up, and then five that count. The rules above on
+points, labels, starting places, complaints, phones and keys hold for it too. It never changes a
+banquet, the record or a friend's points.
+
+- On the warm-up, the guests' figures and faces follow the piece, and the cloth is unfolded as it
+  moves. It has its construction and verdict, but earns no points and counts nowhere. The other five
+  show no measurement until they're served.
+- No table is from a banquet, the invitation's demonstration or an earlier rehearsal that the browser
+  remembers. To make sure of that, a rehearsal's tables are 4 to 18 cm smaller than a banquet's, and
+  each task has a size of its own. Every browser gets a task's tables in the same order, so one that
+  has lost its rehearsals begins again from the first.
+- A sliding piece starts at either end of its track, by the toss of a coin, so the answer is past the
+  middle about half the time. A table is only used if both ends are fit to start from.
+- The invitation offers all eight tasks, and each row of the record offers its own. A banquet's card
+  offers the course with the fewest points among those taken for the middle, or failing those, among
+  those not seen truly. The earlier course wins a tie, and if all were seen truly it offers none.
+- The address is `?rehearse=` with teapot, sugar, cloth, cake, corner, candle, runner or border. Any
+  other name shows the invitation with a notice. An address that also has `banquet=` ignores the
+  rehearsal, even if there's no such banquet.
+- Each way in goes on with the task's unfinished rehearsal, or else begins a new one. Once it's
+  finished, the address gains its number, as in `?rehearse=cake&card=3`, so that a reload or Back shows
+  that card. A number that this browser hasn't finished is ignored.
+- The card has the five sketches, their average and pull as the record works them out, and the
+  record's average for that task if a banquet has been finished. It lists the averages of the task's
+  last ten rehearsals, ending with this one. It says "A new best." if this average, as shown, beats
+  every earlier one, including those that are no longer listed. A first rehearsal doesn't say it.
+- A table is served once, and another tab that was at it moves on, as at a banquet. With storage full,
+  rehearsals go on until the page is reloaded.
+- While the saved rehearsals can't be read, a rehearsal says so, and you start afresh. The notice goes
+  once you serve a table, and the old text is then set aside under "rehearsals.unread". A tab that had
+  already read them goes on with them. Unreadable rehearsals don't affect banquets, nor the reverse.
+
 ## The rules, and how they're kept
 
 A proof says nothing of a call that panics or never ends. That every banquet can be dealt and judged
