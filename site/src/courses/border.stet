@@ -6,8 +6,8 @@ import ../rules/drafting { Construction, Stage, parallel, perpendicular_bisector
 import ../rules/layout { Layout, Seat, seat_on }
 import ../rules/room { odd_table }
 
-pub fn propose(edit rng: Rng) -> Layout {
-  table = odd_table(edit rng, 4)
+pub fn propose(edit rng: Rng, aisle: Int) -> Layout {
+  table = odd_table(edit rng, 4, aisle)
   (a, b, c, d) = (table.corner(0), table.corner(1), table.corner(2), table.corner(3))
   seats: List<Seat> = [
     seat_on(table.edge(0), 0.5, :territory([a, b])),

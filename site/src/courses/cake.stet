@@ -8,8 +8,8 @@ import ../rules/drafting { Construction, Ruling, Stage, arc }
 import ../rules/layout { Layout, seat_on }
 import ../rules/room { odd_table }
 
-pub fn propose(edit rng: Rng) -> Layout {
-  table = odd_table(edit rng, 6)
+pub fn propose(edit rng: Rng, aisle: Int) -> Layout {
+  table = odd_table(edit rng, 6, aisle)
   flags = Triangle { a: table.corner(0), b: table.corner(2), c: table.corner(4) }
   seats = List.filled_by(3, guest => {
     (first, second) = (table.edge(2 * guest), table.edge(2 * guest + 1))

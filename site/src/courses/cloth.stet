@@ -6,8 +6,8 @@ import ../rules/drafting { Construction, Stage, angle_bisector, perpendicular, w
 import ../rules/layout { Layout, seat_on }
 import ../rules/room { odd_table }
 
-pub fn propose(edit rng: Rng) -> Layout {
-  table = odd_table(edit rng, 3)
+pub fn propose(edit rng: Rng, aisle: Int) -> Layout {
+  table = odd_table(edit rng, 3, aisle)
   top = Triangle { a: table.corner(0), b: table.corner(1), c: table.corner(2) }
   seats = table.edges().map(edge => seat_on(edge, 0.5, :hem(edge)))
   Layout { table, figure: :cloth(top), seats, answer: top.incenter(), middle: top.centroid() }

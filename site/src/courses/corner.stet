@@ -7,8 +7,8 @@ import ../rules/figure { Figure }
 import ../rules/layout { Layout, Seat, seat_on }
 import ../rules/room { odd_table }
 
-pub fn propose(edit rng: Rng) -> Layout {
-  table = odd_table(edit rng, 3)
+pub fn propose(edit rng: Rng, aisle: Int) -> Layout {
+  table = odd_table(edit rng, 3, aisle)
   (tip, first, second) = (table.corner(0), table.corner(1), table.corner(2))
   seats: List<Seat> = [
     seat_on(table.edge(0), 0.5, :wedge(tip, first)),

@@ -6,8 +6,8 @@ import ../rules/drafting { Construction, Stage, parallel }
 import ../rules/layout { Layout, Seat, seat_on }
 import ../rules/room { odd_table }
 
-pub fn propose(edit rng: Rng) -> Layout? {
-  table = odd_table(edit rng, 4)
+pub fn propose(edit rng: Rng, aisle: Int) -> Layout? {
+  table = odd_table(edit rng, 4, aisle)
   (edge, track, pin) = (table.edge(0), table.edge(1), table.edge(3).midpoint())
 
   // However the runner is turned, it has to pass in front of both guests.

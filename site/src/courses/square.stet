@@ -6,8 +6,8 @@ import ../rules/drafting { Construction, Stage, perpendicular }
 import ../rules/layout { Layout, Seat, seat_on }
 import ../rules/room { between, odd_table }
 
-pub fn propose(edit rng: Rng) -> Layout? {
-  table = odd_table(edit rng, 5)
+pub fn propose(edit rng: Rng, aisle: Int) -> Layout? {
+  table = odd_table(edit rng, 5, aisle)
   track = table.edge(0)
   answer = track.at(between(edit rng, 0.1, 0.9))
   candle = answer + track.inward() * between(edit rng, 230.0, 340.0)

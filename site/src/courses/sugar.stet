@@ -7,8 +7,8 @@ import ../rules/figure { Figure }
 import ../rules/layout { Layout, Seat, seat_on }
 import ../rules/room { between, odd_table }
 
-pub fn propose(edit rng: Rng) -> Layout? {
-  table = odd_table(edit rng, 5)
+pub fn propose(edit rng: Rng, aisle: Int) -> Layout? {
+  table = odd_table(edit rng, 5, aisle)
   var seats = List<Seat>()
   for index in [0, 1 + rng.below(2)] {
     (edge, fraction) = (table.edge(index), between(edit rng, 0.3, 0.7))

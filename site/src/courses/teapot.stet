@@ -22,10 +22,10 @@ pub spec fn reaches_from(seat: Seat, chair: Point) -> Bool {
   identical(seat.place, chair) and seat.stake is :reach(from) and identical(from, chair)
 }
 
-pub fn propose(edit rng: Rng) -> Layout? {
+pub fn propose(edit rng: Rng, aisle: Int) -> Layout? {
   claim if result is some(layout) { has_the_one_fair_answer(layout) }
 
-  table = odd_table(edit rng, 6)
+  table = odd_table(edit rng, 6, aisle)
   var seats = List<Seat>()
   for index in [0, 1 + rng.below(2), 3 + rng.below(2)] {
     (edge, fraction) = (table.edge(index), between(edit rng, 0.35, 0.65))

@@ -4,6 +4,7 @@ import time
 import ../geometry/point { Point }
 import ./figure { Kind }
 import ./puzzle { Puzzle }
+import ./room
 import ./score { Sight }
 import ./verdict { Verdict }
 
@@ -19,6 +20,9 @@ pub type Number = Int where 1 <= it <= last_number
 pub type Banquet { pub readonly number: Number, pub readonly courses: List<Puzzle> }
   claim every kind: Kind { @courses.count(course => course.kind == kind) == 1 }
   claim @courses.size == course_count
+  claim every course in @courses {
+    room.aisle_round(course.layout.table) == F64(room.banquet_aisle)
+  }
 
 pub fn Banquet.new(number: Number) -> Banquet {
   claim result.number == number

@@ -11,6 +11,7 @@ import ./drafting { Construction }
 import ./figure { Kind }
 import ./fitness
 import ./layout { Layout }
+import ./room
 
 // A task that's fit to be played. Only this file can make one.
 pub type Puzzle { pub readonly kind: Kind, pub readonly layout: Layout }
@@ -20,28 +21,30 @@ pub type Puzzle { pub readonly kind: Kind, pub readonly layout: Layout }
   claim if @kind == :teapot { teapot.has_the_one_fair_answer(@layout) }
 
 // Lays one table after another until one is sound.
-pub fn deal(kind: Kind, edit rng: Rng) -> Puzzle {
+pub fn deal(kind: Kind, edit rng: Rng, aisle: Int = room.banquet_aisle) -> Puzzle {
   claim result.kind == kind
+  claim room.aisle_round(result.layout.table) == F64(aisle)
 
   loop {
-    layout = propose(kind, edit rng) else continue
+    layout = propose(kind, edit rng, aisle) else continue
+    if room.aisle_round(layout.table) != F64(aisle) { panic("a table is made to fit its aisle") }
     if layout.is_sound() { return Puzzle { kind, layout } }
   }
 }
 
-fn propose(kind: Kind, edit rng: Rng) -> Layout? {
+fn propose(kind: Kind, edit rng: Rng, aisle: Int) -> Layout? {
   claim if result is some(layout) { layout.figure.kind() == kind }
   claim if kind == :teapot and result is some(layout) { teapot.has_the_one_fair_answer(layout) }
 
   match kind {
-    :teapot => teapot.propose(edit rng)
-    :sugar => sugar.propose(edit rng)
-    :cloth => cloth.propose(edit rng)
-    :cake => cake.propose(edit rng)
-    :corner => corner.propose(edit rng)
-    :square => square.propose(edit rng)
-    :runner => runner.propose(edit rng)
-    :border => border.propose(edit rng)
+    :teapot => teapot.propose(edit rng, aisle)
+    :sugar => sugar.propose(edit rng, aisle)
+    :cloth => cloth.propose(edit rng, aisle)
+    :cake => cake.propose(edit rng, aisle)
+    :corner => corner.propose(edit rng, aisle)
+    :square => square.propose(edit rng, aisle)
+    :runner => runner.propose(edit rng, aisle)
+    :border => border.propose(edit rng, aisle)
   }
 }
 
