@@ -30,7 +30,7 @@ test "a number keeps its tables" {
 
 // Each place is written to a tenth of a millimeter. Many fall exactly on a half or a tenth, so the
 // rounding is offset by a fraction that none has, and a float's last digit can't tip it.
-fn written(places: [Point]) -> Text {
+pub fn written(places: [Point]) -> Text {
   numbers = places.flat_map(place => [place.x, place.y])
   numbers.map(number => "{(100.0 * number + 1.0 / pi).floor()}").join(" ")
 }
@@ -57,7 +57,7 @@ fn describe_stake(stake: Stake) -> Text {
 }
 
 // All that a player sees of a course, or is judged by.
-fn describe(course: Puzzle) -> Text {
+pub fn describe(course: Puzzle) -> Text {
   layout = course.layout
   var text = "{course.kind.name} {written(given_points(layout.figure))}\n"
   text.add("table {written(layout.table.corners)}\n")

@@ -1,8 +1,11 @@
 // There are only 9999 banquets, so what isn't proved of a table is tried on each one that's dealt.
+// It's tried on the first 200 rehearsals of each task too.
 import math { tau }
 import ../geometry/point { Point, heading }
 import ./banquet { Banquet }
 import ./complaint { grains_per_mark }
+import ./drill
+import ./figure { Kind }
 import ./gauge { Gauge }
 import ./puzzle { Puzzle }
 import ./room
@@ -13,6 +16,12 @@ fn exception_to(rule: fn(Puzzle) -> Bool) -> Text? {
   for number in 1..=banquet.last_number {
     for course in Banquet(number).courses {
       if not rule(course) { return "the {course.kind.name} of banquet {number}" }
+    }
+  }
+
+  for kind in Kind.all {
+    for i, table in drill.series(kind, drill.many) {
+      if not rule(table.puzzle) { return "table {i} of the {kind.name}'s rehearsals" }
     }
   }
 

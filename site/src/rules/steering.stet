@@ -11,6 +11,12 @@ pub fn start(layout: Layout) -> Point {
   layout.allowed(if track.fraction_at(layout.middle) < 0.45 { track.to } else { track.from })
 }
 
+// Both ends of a track, or the one start of a piece that's free.
+pub fn possible_starts(layout: Layout) -> List<Point> {
+  track = layout.track else return [start(layout)]
+  [layout.allowed(track.from), layout.allowed(track.to)]
+}
+
 // On a track, the piece takes a whole step toward whichever end lies more in the step's direction.
 pub fn nudged(layout: Layout, piece: Point, step: Point) -> Point {
   track = layout.track else return layout.allowed(piece + step)
