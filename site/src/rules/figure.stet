@@ -1,4 +1,5 @@
 // The kinds of task, and the points and lines that each one gives the player.
+import json { Json }
 import ../geometry/point { Point }
 import ../geometry/polygon { Polygon }
 import ../geometry/segment { Segment }
@@ -15,6 +16,8 @@ pub table Kind | wish: Wish {
   runner       | :more
   border       | :more
 }
+
+pub Kind is Json
 
 pub type Figure =
   | teapot(chairs: Triangle)

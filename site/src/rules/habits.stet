@@ -26,7 +26,7 @@ pub fn habits(verdicts: [Verdict]) -> List<Habit> {
   Kind.all.filter_map(kind => habit(kind, verdicts))
 }
 
-fn habit(kind: Kind, verdicts: [Verdict]) -> Habit? {
+pub fn habit(kind: Kind, verdicts: [Verdict]) -> Habit? {
   claim (result is none) == every judged in verdicts { judged.kind != kind }
   claim if result is some(found) {
     found.kind == kind

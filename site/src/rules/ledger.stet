@@ -7,6 +7,8 @@ import ./room
 pub data Placement { x: F64, y: F64 } where 0.0 <= x <= room.width and 0.0 <= y <= room.height
 pub Placement is Json
 
+pub fn Placement.point(self) -> Point { Point { x: @x, y: @y } }
+
 pub type Placements = List<Placement> where it.size <= course_count
 
 pub type Ledger { pub readonly sittings: Map<Number, Placements> = Map() }
@@ -33,7 +35,7 @@ pub fn Ledger.places(self, number: Number) -> List<Point> {
     result[i].x == placement.x and result[i].y == placement.y
   }
 
-  @served(number).map(placement => Point { x: placement.x, y: placement.y })
+  @served(number).map(placement => placement.point())
 }
 
 pub fn Ledger.is_finished(self, number: Number) -> Bool { @served(number).size == course_count }
