@@ -1,7 +1,6 @@
 import test_tabs { css }
 import ../cast { Delegate }
 import ../playing { at_course, serve }
-import ../rules/figure { Kind }
 import ../rules/room
 
 // A test can't read a pixel of an SVG, so it mixes the colors as the style sheets say to.

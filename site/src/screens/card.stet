@@ -45,6 +45,7 @@ pub view Card(feast: Banquet, verdicts: List<Verdict>, friend: List<Points>?, on
         for i, judged in verdicts key i {
           <li>
             <Tile
+              name={words.about(judged.kind).relation}
               layout={feast.courses[i].layout}
               judged={judged}
               theirs={friend?.get(i)}
@@ -54,11 +55,7 @@ pub view Card(feast: Banquet, verdicts: List<Verdict>, friend: List<Points>?, on
         }
       </ol>
       <footer>
-        <Legend>
-          <span>
-            <svg viewBox="-12 -12 24 24" aria-hidden="true"><PieceMark/></svg>"Your piece"
-          </span>
-        </Legend>
+        <SketchLegend/>
         <Challenge number={feast.number} verdicts={verdicts}/>
         <a class="button primary" href="?banquet={saved.book.unopened(feast.number)}">
           "Another banquet"
@@ -82,18 +79,24 @@ view Finding(title: Str, kinds: List<Kind>, otherwise: Str, ...section) {
   </section>
 }
 
-view Tile(layout: Layout, judged: Verdict, theirs: Int?, on.click) {
+view Tile(name: Str, layout: Layout, judged: Verdict, theirs: Int?, on.click) {
   live wording = words.about(judged.kind)
 
   <button class="plain ivory tile" title="See {@wording.title} again" on.click={on.click()}>
     <Sketch layout={layout} piece={judged.piece}/>
     <span class="caption">
-      <span class="relation">{@wording.relation}</span>
+      <span class="relation">{name}</span>
       <span class="sight {judged.sight.name}">{words.sight_label(judged.sight)}</span>
       <b class="earned">"{judged.points}"</b>
       if theirs is some(points) { <small class="theirs">"Your friend: {points}"</small> }
     </span>
   </button>
+}
+
+view SketchLegend() {
+  <Legend>
+    <span><svg viewBox="-12 -12 24 24" aria-hidden="true"><PieceMark/></svg>"Your piece"</span>
+  </Legend>
 }
 
 // It's smaller than the other two marks, so that it can lie on either without hiding it.

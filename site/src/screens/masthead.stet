@@ -1,10 +1,8 @@
-// The bar above a banquet, which shows how far it has got.
-import ../rules/banquet { Number, course_count }
-import ../rules/score { Points }
+// The bar above a banquet or a rehearsal, which shows how far it has got.
 import ../rules/verdict { Verdict }
 
-// `settled` has the verdicts that the player has been shown.
-pub view Masthead(number: Number, settled: List<Verdict>, current: Int, friend: List<Points>?) {
+// `settled` has the verdicts that the player has been shown, and `children` say where she is.
+pub view Masthead(course_count: Int, settled: List<Verdict>, current: Int, children: view()) {
   <header class="masthead">
     <a href="./">"A Table Without a Head"</a>
     <ol aria-label="Points for each course">
@@ -19,9 +17,6 @@ pub view Masthead(number: Number, settled: List<Verdict>, current: Int, friend: 
         }
       }
     </ol>
-    <p>
-      "Banquet {number} · "<b>{banquet.total(settled).with_noun("point", "points")}</b>
-      if friend is some(theirs) { " · {theirs.sum()} to beat" }
-    </p>
+    <p>children()</p>
   </header>
 }

@@ -8,7 +8,6 @@ import ../geometry/point { Point }
 import ../rules/room
 import ../rules/steering
 import ../words
-import ./afresh { AfreshNotice }
 import ./course { Course, Heading }
 
 // A finger that lands this near the piece carries it from the side, so as not to hide it.
@@ -31,13 +30,14 @@ fn arrow(key: Str) -> Point? {
   }
 }
 
-pub view Placing(course: Course, on.serve: Point) {
+// `children` go under the instruction.
+pub view Placing(course: Course, children: view(), on.serve: Point) {
   var moved_to: Point? = none
   var grip: Grip? = none
 
   live layout = course.puzzle.layout
   live wording = words.about(course.puzzle.kind)
-  live piece = @moved_to else steering.start(@layout)
+  live piece = @moved_to else course.start
 
   fn take_hold(event: PointerEvent) {
     if event.button != 0 or @grip is not none { return }
@@ -99,7 +99,7 @@ pub view Placing(course: Course, on.serve: Point) {
     <div class="menu-card">
       <Heading course={course}>
         <p class="instruction">{@wording.instruction}</p>
-        <AfreshNotice/>
+        children()
       </Heading>
       <section class="notes">
         <Watchers course={course}/>

@@ -3,6 +3,7 @@ import ../geometry/point { Point }
 import ../rules/banquet { Banquet, Number, course_count }
 import ../rules/score { Points }
 import ../saved
+import ./afresh { AfreshNotice }
 import ./card { Card }
 import ./course { Course }
 import ./masthead { Masthead }
@@ -20,6 +21,7 @@ pub view Sitting(number: Number, challenged: List<Points>?) {
   live feast = Banquet(number)
   live verdicts = @feast.verdicts(saved.book.places(number))
   live next = @verdicts.size
+  live settled = @verdicts[..min(@withheld else @next, @next)]
   live remembered = saved.friend(number)
   live friend = challenged else @remembered.points
 
@@ -29,12 +31,10 @@ pub view Sitting(number: Number, challenged: List<Points>?) {
     @withheld = course
   }
 
-  <Masthead
-    number={number}
-    settled={@verdicts[..min(@withheld else @next, @next)]}
-    current={@reviewing else @next}
-    friend={@friend}
-  />
+  <Masthead course_count={course_count} settled={@settled} current={@reviewing else @next}>
+    "Banquet {number} · "<b>{banquet.total(@settled).with_noun("point", "points")}</b>
+    if @friend is some(theirs) { " · {theirs.sum()} to beat" }
+  </Masthead>
   if @reviewing is some(index) and @verdicts.get(index) is some(judged) {
     <Reveal
       key={index}
@@ -45,7 +45,9 @@ pub view Sitting(number: Number, challenged: List<Points>?) {
       on.done={@reviewing = none}
     />
   } else if @next < course_count {
-    <Placing key={@next} course={Course(@feast, @next)} on.serve={serve(@next, value)}/>
+    <Placing key={@next} course={Course(@feast, @next)} on.serve={serve(@next, value)}>
+      <AfreshNotice/>
+    </Placing>
   } else {
     <Card feast={@feast} verdicts={@verdicts} friend={@friend} on.review={@reviewing = value}/>
   }

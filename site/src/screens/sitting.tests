@@ -86,7 +86,7 @@ test "a ledger that can't be read is treated as empty" {
   expect tab.texts(css("h1")) == ["The Runner"]
 }
 
-const afresh = "Your saved banquets couldn't be read, so you're starting afresh."
+const unreadable = "Your saved banquets couldn't be read, so you're starting afresh."
 
 fn with_ledger(text: Str) -> BrowserTab {
   tab = open_blank_tab()
@@ -95,18 +95,18 @@ fn with_ledger(text: Str) -> BrowserTab {
 }
 
 test "a player is told that her saves can't be read, until she serves a course" {
-  expect not open_tab(each("/", "/?banquet=1"), browser: "new").is_visible(afresh)
+  expect not open_tab(each("/", "/?banquet=1"), browser: "new").is_visible(unreadable)
   tab = with_ledger("garbage")
   for address in ["/", "/?banquet=1", "/?banquet=1&friend=1-2-3-4-5-6-7-8", "/?banquet=1"] {
     tab.visit(address)
-    expect tab.is_visible(afresh) and tab.stored(:local, "ledger") == "garbage"
+    expect tab.is_visible(unreadable) and tab.stored(:local, "ledger") == "garbage"
   }
 
   for key in ["right", "enter"] { tab.press(key) }
-  expect not tab.is_visible(afresh) and tab.stored(:local, "ledger.unread") == "garbage"
+  expect not tab.is_visible(unreadable) and tab.stored(:local, "ledger.unread") == "garbage"
   for address in ["/?banquet=1", "/"] {
     tab.visit(address)
-    expect not tab.is_visible(afresh)
+    expect not tab.is_visible(unreadable)
   }
 }
 
@@ -124,9 +124,9 @@ test "a saved game either opens as it was, or the player is told" {
   )
   tab = with_ledger(text)
   tab.visit("/")
-  expect tab.is_visible(afresh) == (text != old_save)
+  expect tab.is_visible(unreadable) == (text != old_save)
   tab.visit("/?banquet=1")
-  expect tab.is_visible(afresh) == (text != old_save)
+  expect tab.is_visible(unreadable) == (text != old_save)
   expect tab.texts(css(".masthead b")) == [if text == old_save { "27 points" } else { "0 points" }]
 }
 
@@ -134,12 +134,12 @@ test "the notice goes once a course is served, even if that can't be saved" {
   tab = with_ledger("garbage")
   tab.set_storage_full(true)
   tab.visit("/?banquet=1")
-  expect tab.is_visible(afresh)
+  expect tab.is_visible(unreadable)
   for key in ["right", "enter"] { tab.press(key) }
   for target in ["Skip to the verdict", "Next course", "A Table Without a Head"] {
     wait(1s)
     tab.click(target)
-    expect not tab.is_visible(afresh)
+    expect not tab.is_visible(unreadable)
   }
 }
 
@@ -147,14 +147,14 @@ test "the notice is in view on a phone" {
   tab = with_ledger("garbage")
   tab.visit(each("/", "/?banquet=1"))
   tab.resize(390, 700)
-  notice = tab.bounding_box(css(".alert", text: afresh))
+  notice = tab.bounding_box(css(".alert", text: unreadable))
   expect notice.y >= 0.0 and notice.y + notice.height <= tab.bounding_box(css(".stage")).y
 }
 
 test "a tab that still has the games doesn't say that they're gone, and saves them again" {
   tab = resumed(2)
   tab.store(:local, "ledger", "garbage")
-  expect not tab.is_visible(afresh)
+  expect not tab.is_visible(unreadable)
   for key in ["right", "enter"] { tab.press(key) }
   expect json.decode<Ledger>(tab.stored(:local, "ledger") else "").served(1).size == 3
 }
