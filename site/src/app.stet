@@ -1,20 +1,27 @@
-// A game in which the player lays a table by eye. The address says which banquet she's at.
+// A game in which the player lays a table by eye. The address says which banquet she's at, or which
+// task she's rehearsing.
 import router
 import site
 import ./rules/banquet { Number }
 import ./rules/challenge
+import ./rules/figure { Kind }
 import ./saved
 import ./screens/invitation { Invitation }
+import ./screens/rehearsing { Rehearsing }
 import ./screens/sitting { Sitting }
 
 // The page works in any folder of a site, since all of its addresses are query strings.
 const config = site.Config { base: "./" }
 
 // The ledger is only written by serving a course, which can't undo an earlier one.
-claim never uses Storage.set except [saved.serve, saved.remember_friend]
+claim never uses Storage.set except [saved.serve, saved.remember_friend, saved.rehearse]
 
 live requested = router.query("banquet")
 live number = Number.of(@requested?.to_int() else 0)
+
+// An address that names a banquet ignores the rehearsal, even if there's no such banquet.
+live to_rehearse = if @requested is none { router.query("rehearse") } else { none }
+live rehearsed = Kind.all.first_where(kind => @to_rehearse == kind.word)
 
 // The points of whoever sent the link that's in the address.
 live challenged = challenge.read(router.query("friend") else "")
@@ -31,7 +38,9 @@ task remember_challenge {
 view Page() {
   if @number is some(number) {
     <Sitting key={number} number={number} challenged={@challenged}/>
+  } else if @rehearsed is some(kind) {
+    <Rehearsing key={kind.name} kind={kind} card={router.query("card")?.to_int()}/>
   } else {
-    <Invitation is_lost={@requested is not none}/>
+    <Invitation is_lost={@requested is not none} is_unknown_task={@to_rehearse is not none}/>
   }
 }

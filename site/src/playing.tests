@@ -1,10 +1,13 @@
 // Steps that the page tests share.
 import json
-import test_tabs { BrowserTab, css, open_blank_tab }
+import test_tabs { BrowserTab, css, open_blank_tab, wait }
 import ./geometry/point { Point }
 import ./rules/banquet { Banquet, Number }
+import ./rules/diary { Diary }
 import ./rules/figure { Kind }
 import ./rules/ledger { Ledger, Placement }
+import ./rules/layout { Layout }
+import ./rules/rehearsal { Rehearsal }
 
 pub fn put(tab: BrowserTab, place: Point) {
   tab.point_at(css(".playable"), place.x, place.y)
@@ -62,6 +65,30 @@ pub fn at_course(number: Number, kind: Kind) -> BrowserTab {
   }
 
   opened(book, "/?banquet={number}")
+}
+
+// Opens a rehearsal of this task, after earlier ones that missed by these distances. Each list
+// begins with its warm-up, and the last may be unfinished.
+pub fn rehearsing(kind: Kind, played: [List<Int>]) -> BrowserTab {
+  var kept = Diary()
+  for misses in played { rehearsal.play(edit kept, kind, misses) }
+  tab = open_blank_tab()
+  tab.store(:local, "rehearsals", json.encode(kept))
+  tab.visit("/?rehearse={kind.word}")
+  tab
+}
+
+pub fn layouts_of(kind: Kind, number: Int) -> List<Layout> {
+  Rehearsal(kind, number).tables().map(table => table.puzzle.layout)
+}
+
+// Plays a whole rehearsal to its card, missing by these distances.
+pub fn rehearse(tab: BrowserTab, kind: Kind, number: Int, misses: [Int]) {
+  for table, layout in layouts_of(kind, number) {
+    serve(tab, rehearsal.missed_by(layout, misses[table]))
+    wait(1s)  // A quicker press would be taken for a double one.
+    tab.click(if table < 5 { "Next table" } else { "See your card" })
+  }
 }
 
 // Serves a course, and goes straight to its verdict.

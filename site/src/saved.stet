@@ -1,8 +1,11 @@
-// What this browser keeps: the ledger, and the points of the friends who sent a challenge.
+// What this browser keeps: the ledger, the points of the friends who sent a challenge, and the
+// diary of rehearsals.
 import storage
 import ./geometry/point { Point }
 import ./rules/banquet { Number }
 import ./rules/challenge
+import ./rules/diary { Diary, Ordinal }
+import ./rules/figure { Kind }
 import ./rules/ledger { Ledger, Placement }
 import ./rules/score { Points }
 
@@ -14,6 +17,13 @@ pub live is_starting_afresh = @slot.is_unreadable and @slot.found is none
 
 pub fn serve(number: Number, course: Int, piece: Point) {
   @slot.change(it => it.serve(number, course, Placement { x: piece.x, y: piece.y }))
+}
+
+live diary_slot = storage.slot("rehearsals", Diary())
+pub live rehearsals = @diary_slot.value
+
+pub fn rehearse(kind: Kind, number: Ordinal, table: Int, piece: Point) {
+  @diary_slot.change(it => it.serve(kind, number, table, Placement { x: piece.x, y: piece.y }))
 }
 
 // Each banquet has its own key, so two tabs that open challenges at once can't lose either.

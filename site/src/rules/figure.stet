@@ -6,15 +6,16 @@ import ../geometry/segment { Segment }
 import ../geometry/triangle { Triangle }
 import ./complaint { Wish }
 
-pub table Kind | wish: Wish {
-  teapot       | :less
-  sugar        | :less
-  cloth        | :less
-  cake         | :more
-  corner       | :more
-  square       | :more
-  runner       | :more
-  border       | :more
+// `word` names the task in an address.
+pub table Kind | wish: Wish | word: Str {
+  teapot       | :less      | "teapot"
+  sugar        | :less      | "sugar"
+  cloth        | :less      | "cloth"
+  cake         | :more      | "cake"
+  corner       | :more      | "corner"
+  square       | :more      | "candle"
+  runner       | :more      | "runner"
+  border       | :more      | "border"
 }
 
 pub Kind is Json

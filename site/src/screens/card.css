@@ -14,6 +14,7 @@ h1 { font-size: clamp(1.6rem, 5vw, 2.2rem); font-weight: 400; line-height: 1.1; 
 .findings li:not(:last-child)::after { content: " · " }
 
 .tiles { display: grid; grid-template-columns: repeat(4, 1fr); gap: 0.7rem; margin: 0; padding: 0; list-style: none }
+.five { grid-template-columns: repeat(auto-fill, minmax(10rem, 1fr)) }
 .tiles li { display: grid; margin: 0 }
 .tile { display: grid; grid-template: auto 1fr / minmax(0, 1fr); gap: 0; overflow: hidden; padding: 0; border-radius: 5px; text-align: left; white-space: normal }
 .tile > svg { width: 100%; height: 8.2rem; background: var(--carpet) }

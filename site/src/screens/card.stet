@@ -1,4 +1,4 @@
-// The card of results that ends a banquet.
+// The cards of results that end a banquet and a rehearsal.
 import ../art/findings { FairMark, Legend, MiddleMark }
 import ../art/svg
 import ../art/tableware { Setting }
@@ -6,6 +6,7 @@ import ../geometry/point { Point }
 import ../rules/banquet { Banquet, best_total }
 import ../rules/figure { Kind }
 import ../rules/layout { Layout }
+import ../rules/rehearsal { Rehearsal }
 import ../rules/room
 import ../rules/score { Points }
 import ../rules/verdict { Verdict }
@@ -63,6 +64,41 @@ pub view Card(feast: Banquet, verdicts: List<Verdict>, friend: List<Points>?, on
       </footer>
     </article>
     <Record/>
+  </main>
+}
+
+// `verdicts` begins with the warm-up's, which the card leaves out.
+pub view RehearsalCard(practice: Rehearsal, verdicts: List<Verdict>, on.review: Int) {
+  live wording = words.about(practice.kind)
+  live counted = rehearsal.counted(verdicts)
+
+  <main class="results">
+    <article class="menu-card">
+      <header>
+        <div>
+          <p class="eyebrow">"Rehearsal {practice.number} · {@wording.relation}"</p>
+          <h1 tabindex="-1" autofocus>{@wording.title}</h1>
+        </div>
+      </header>
+      <ol class="tiles five">
+        for i, judged in @counted key i {
+          <li>
+            <Tile
+              name="Table {i + 1}"
+              layout={practice.tables()[i + 1].puzzle.layout}
+              judged={judged}
+              theirs={none}
+              on.click={on.review(i + 1)}
+            />
+          </li>
+        }
+      </ol>
+      <footer>
+        <SketchLegend/>
+        <a class="button ivory" href="./">"Back to the invitation"</a>
+        <a class="button primary" href="?rehearse={practice.kind.word}">"Rehearse again"</a>
+      </footer>
+    </article>
   </main>
 }
 

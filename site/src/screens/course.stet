@@ -2,20 +2,44 @@
 import ../cast { Delegate }
 import ../geometry/point { Point }
 import ../rules/banquet { Banquet, course_count }
+import ../rules/diary { table_count }
 import ../rules/puzzle { Puzzle }
+import ../rules/rehearsal { Rehearsal }
 import ../rules/steering
 import ../words
 
 // `name` says how far the player has got, as in "Course 3 of 8".
-pub data Course { name: Text, puzzle: Puzzle, start: Point, guests: List<Delegate> }
+pub data Course {
+  name: Text,
+  puzzle: Puzzle,
+  start: Point,
+  guests: List<Delegate>,
+  is_warm_up: Bool = false,
+}
 
 pub fn Course.new(feast: Banquet, index: Int) -> Course {
+  claim not result.is_warm_up
+
   task = feast.courses[index]
   Course {
     name: "Course {index + 1} of {course_count}",
     puzzle: task,
     start: steering.start(task.layout),
     guests: cast.guests(feast.number, index, task.layout.seats.size),
+  }
+}
+
+pub fn Course.rehearsed(practice: Rehearsal, table: Int) -> Course {
+  claim result.is_warm_up == rehearsal.is_warm_up(table)
+
+  drill = practice.tables()[table]
+  is_warm_up = rehearsal.is_warm_up(table)
+  Course {
+    name: if is_warm_up { "Warm-up" } else { "Table {table} of {table_count - 1}" },
+    puzzle: drill.puzzle,
+    start: drill.start,
+    guests: cast.guests(practice.number, table, drill.puzzle.layout.seats.size),
+    is_warm_up,
   }
 }
 

@@ -16,8 +16,9 @@ fn welcome(served: Int) -> Str {
   if served < course_count { "Return to today's banquet" } else { "See today's card" }
 }
 
-// `is_lost` means that the address asked for a banquet that doesn't exist.
-pub view Invitation(is_lost: Bool) {
+// `is_lost` means that the address asked for a banquet that doesn't exist, and `is_unknown_task`
+// that it asked to rehearse such a task.
+pub view Invitation(is_lost: Bool, is_unknown_task: Bool) {
   var today = todays_banquet()
 
   // A tab that's left open overnight moves on to the new day's banquet.
@@ -50,6 +51,9 @@ pub view Invitation(is_lost: Bool) {
           <p class="alert warning" role="alert">
             "That link's banquet doesn't exist. They run from 1 to {last_number}."
           </p>
+        }
+        if is_unknown_task {
+          <p class="alert warning" role="alert">"There's no such course to rehearse."</p>
         }
         <a class="button primary onward" href="?banquet={@today}">
           {welcome(saved.book.served(@today).size)}

@@ -1,6 +1,6 @@
 .score { display: flex; gap: 1rem; align-items: center; justify-content: space-between }
 .score p:last-child { display: grid; gap: 0.15rem; justify-items: end }
-.points { color: var(--faded-ink); white-space: nowrap }
+.points, .unscored { color: var(--faded-ink); white-space: nowrap }
 .points b { color: var(--ink); font-size: 2.6rem; font-weight: 400; line-height: 1 }
 .miss { color: var(--faded-ink); font-size: 0.85rem }
 

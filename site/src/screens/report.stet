@@ -4,9 +4,13 @@ import ../rules/verdict { Verdict }
 import ../words
 import ./course { Course }
 
-pub view Score(verdict: Verdict) {
+pub view Score(course: Course, verdict: Verdict) {
   <div class="score">
-    <p class="points"><b>"{verdict.points}"</b>" / 100"</p>
+    if course.is_warm_up {
+      <p class="unscored">"No points"</p>
+    } else {
+      <p class="points"><b>"{verdict.points}"</b>" / 100"</p>
+    }
     <p>
       <span class="sight {verdict.sight.name}">{words.sight_label(verdict.sight)}</span>
       <span class="miss">"{verdict.miss} cm from the fair spot"</span>

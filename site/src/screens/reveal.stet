@@ -83,7 +83,7 @@ pub view Reveal(course: Course, judged: Verdict, onward: Str, on.verdict, on.don
         </section>
       } else {
         <section class="notes">
-          <Score verdict={judged}/>
+          <Score course={course} verdict={judged}/>
           <Objection course={course} verdict={@shown}/>
           <Figures course={course} verdict={@shown}/>
           <p class="moral">

@@ -1,0 +1,120 @@
+import test_tabs { BrowserTab, css, open_tab, role, wait }
+import ../playing { is_at, layouts_of, put, rehearse, rehearsing, serve }
+
+with test_tabs
+
+const perfect: List<Int> = [0, 0, 0, 0, 0, 0]
+
+fn points_so_far(tab: BrowserTab) -> List<Text> { tab.texts(css(".masthead li:not(.unserved)")) }
+
+fn is_at_table(tab: BrowserTab, name: Str) -> Bool {
+  tab.texts(css(".brief .eyebrow"))[0].starts_with("{name} · ") and tab.count(css(".playable")) == 1
+}
+
+test "each of the eight names opens its own warm-up, with the piece at its start" {
+  (word, title) = each(
+    ("teapot", "The Teapot"),
+    ("sugar", "The Sugar"),
+    ("cloth", "The Cloth"),
+    ("cake", "The Cake"),
+    ("corner", "The Corner"),
+    ("candle", "The Candle"),
+    ("runner", "The Runner"),
+    ("border", "The Border"),
+  )
+  tab = open_tab("/?rehearse={word}")
+  expect tab.texts(css("h1")) == [title] and is_at_table(tab, "Warm-up")
+  expect tab.texts(css(".masthead p")) == ["Rehearsal"]
+    and tab.count(css(".masthead .unserved")) == 5
+}
+
+test "any other name shows the invitation, and says so" {
+  tab = open_tab("/?rehearse={each("soup", "square", "Cake", "")}")
+  expect tab.texts(role(:alert)) == ["There's no such course to rehearse."]
+  expect tab.is_visible("Lay today's banquet")
+}
+
+test "an address that names a banquet ignores the rehearsal" {
+  word = each("cake", "soup")
+  tab = open_tab("/?banquet=1&rehearse={word}")
+  expect tab.texts(css(".masthead p")) == ["Banquet 1 · 0 points"] and tab.count(role(:alert)) == 0
+  tab.visit("/?rehearse={word}&banquet=0")
+  expect tab.texts(role(:alert)) == ["That link's banquet doesn't exist. They run from 1 to 9999."]
+}
+
+test "the warm-up has a construction and a verdict, but no points" {
+  tab = open_tab("/?rehearse=teapot")
+  put(tab, layouts_of(:teapot, 1)[0].middle)
+  tab.click("Pour the tea")
+  wait(1s)
+  expect tab.count(css(".compass")) == 1
+  tab.click("Skip to the verdict")
+  expect tab.texts(css(".sight")) == ["Taken for the middle"] and tab.count(css(".outcry")) == 1
+  expect tab.count(css(".points")) == 0 and points_so_far(tab).is_empty()
+  expect tab.count(css(".masthead [aria-current]")) == 0
+}
+
+test "a table's points reach the masthead with its verdict" {
+  tab = rehearsing(:teapot, [[30, 5]])
+  expect is_at_table(tab, "Table 2 of 5")
+    and tab.count(css(".masthead li:nth-child(2)[aria-current]")) == 1
+  put(tab, rehearsal.missed_by(layouts_of(:teapot, 1)[2], 25))
+  tab.press("enter")
+  expect points_so_far(tab) == ["96"]
+  tab.click("Skip to the verdict")
+  expect points_so_far(tab) == ["96", "50"] and tab.texts(css(".points")) == ["50 / 100"]
+}
+
+test "a sliding piece starts at the end that was dealt, whichever that is" {
+  set_time_limit(2m)
+  table = each(0..6)
+  tab = rehearsing(:border, [perfect[..table]])
+  start = Rehearsal(:border, 1).tables()[table].start
+  expect is_at(tab, ".piece", start.x, start.y)
+}
+
+test "the card has the five sketches, and each opens its verdict again" {
+  set_time_limit(2m)
+  tab = open_tab("/?rehearse=teapot")
+  rehearse(tab, :teapot, 1, [40, 0, 5, 10, 25, 50])
+  expect tab.texts(css(".earned")) == ["100", "96", "86", "50", "20"]
+  expect points_so_far(tab) == tab.texts(css(".earned"))
+  expect tab.texts(css(".tile .sight"))[..4] == ["Seen truly", "Seen truly", "Seen truly", "Close"]
+  layout = layouts_of(:teapot, 1)[4]
+  place = rehearsal.missed_by(layout, 25)
+  expect is_at(tab, ".tiles li:nth-child(4) .piece", place.x, place.y)
+  expect is_at(tab, ".tiles li:nth-child(4) g:has(> .fair)", layout.answer.x, layout.answer.y)
+  tab.click(css(".tiles li:nth-child(4) button"))
+  tab.click("Skip to the verdict")
+  expect tab.texts(css(".points")) == ["50 / 100"] and is_at(tab, ".piece", place.x, place.y)
+  tab.click("See your card")
+  tab.click("Back to the invitation")
+  expect tab.is_visible("Lay today's banquet")
+}
+
+test "a reload keeps the place, and only a way in leaves the card for a new rehearsal" {
+  set_time_limit(2m)
+  tab = rehearsing(:cake, [perfect[..5]])
+  tab.reload()
+  expect is_at_table(tab, "Table 5 of 5")
+  put(tab, rehearsal.missed_by(layouts_of(:cake, 1)[5], 10))
+  tab.press("enter")
+  tab.reload()
+  expect tab.texts(css(".earned")) == ["100", "100", "100", "100", "86"]
+  expect is_at_table(open_tab("/?rehearse=cake"), "Warm-up")
+  tab.click("Rehearse again")
+  expect is_at_table(tab, "Warm-up") and points_so_far(tab).is_empty()
+  tab.reload()
+  serve(tab, layouts_of(:cake, 2)[0].answer)
+  expect tab.texts(css(".miss")) == ["0 cm from the fair spot"]
+  tab.back()
+  expect tab.texts(css(".earned")) == ["100", "100", "100", "100", "86"]
+  tab.click("Rehearse again")
+  expect is_at_table(tab, "Table 1 of 5")
+}
+
+test "the number of a card that this browser hasn't earned is ignored" {
+  tab = rehearsing(:cake, [perfect, [0, 5]])
+  tab.visit("/?rehearse=cake&card={each("0", "2", "3", "tea", "99999999999999999999")}")
+  expect is_at_table(tab, "Table 2 of 5") and points_so_far(tab) == ["96"]
+}
