@@ -21,6 +21,7 @@ pub fn serve(number: Number, course: Int, piece: Point) {
 
 live diary_slot = storage.slot("rehearsals", Diary())
 pub live rehearsals = @diary_slot.value
+pub live is_rehearsing_afresh = @diary_slot.is_unreadable and @diary_slot.found is none
 
 pub fn rehearse(kind: Kind, number: Ordinal, table: Int, piece: Point) {
   @diary_slot.change(it => it.serve(kind, number, table, Placement { x: piece.x, y: piece.y }))

@@ -1,5 +1,7 @@
+import json
 import test_tabs { BrowserTab, css, open_tab, role, wait }
-import ../playing { is_at, layouts_of, put, rehearse, rehearsing, serve }
+import ../playing { is_at, layouts_of, put, rehearse, rehearsing, resumed, serve }
+import ../rules/diary { Diary }
 
 with test_tabs
 
@@ -117,4 +119,144 @@ test "the number of a card that this browser hasn't earned is ignored" {
   tab = rehearsing(:cake, [perfect, [0, 5]])
   tab.visit("/?rehearse=cake&card={each("0", "2", "3", "tea", "99999999999999999999")}")
   expect is_at_table(tab, "Table 2 of 5") and points_so_far(tab) == ["96"]
+}
+
+// Moves the piece a step, serves it, and skips to its verdict.
+fn serve_by_keys(tab: BrowserTab) {
+  for key in ["right", "enter"] { tab.press(key) }
+  wait(1s)
+  tab.click("Skip to the verdict")
+  wait(1s)
+}
+
+test "a table is served once, whether or not the other tab has heard of it" {
+  set_time_limit(2m)
+  is_heard = each(true, false)
+  layout = layouts_of(:square, 1)[1]
+  first = rehearsing(:square, [[0]])
+  behind = first.stored(:local, "rehearsals")
+  second = open_tab("/?rehearse=candle", browser: if is_heard { "tab" } else { "deaf" })
+  if not is_heard { second.store(:local, "rehearsals", behind) }
+  put(second, layout.middle)
+  serve(first, layout.answer)
+  if is_heard {
+    second.press("enter")
+    expect is_at_table(second, "Table 2 of 5") and second.is_disabled("Pin the ribbon")
+  } else {
+    second.store(:local, "rehearsals", first.stored(:local, "rehearsals"), is_heard: false)
+    serve(second, layout.middle)
+    expect second.texts(css(".points")) == ["100 / 100"]
+  }
+
+  expect points_so_far(first) == ["100"] and points_so_far(second) == ["100"]
+}
+
+test "a tab whose rehearsal is finished in another shows its card, and keeps to it" {
+  first = rehearsing(:cake, [perfect[..5]])
+  second = open_tab("/?rehearse=cake")
+  serve_by_keys(first)
+  first.click("See your card")
+  earned = first.texts(css(".earned"))
+  wait(1s)
+  first.click("Rehearse again")
+  serve_by_keys(first)
+  expect earned.size == 5 and second.texts(css(".earned")) == earned
+  second.reload()
+  expect second.texts(css(".earned")) == earned
+}
+
+type Turn = banquet | cake | cloth
+
+// Each tab begins a task, goes on with the other's, and serves at a banquet in between.
+const turns: List<(Bool, Turn)> = [
+  (false, :cake), (true, :cake), (true, :banquet), (true, :cloth), (false, :cloth),
+  (false, :banquet), (false, :cake), (true, :cloth),
+]
+
+test "whichever tab serves whatever, one placement is saved and nothing else is touched" {
+  set_time_limit(2m)
+  first = resumed(0, address: "/?banquet=1&friend=1-2-3-4-5-6-7-8")
+  second = open_tab("/?rehearse=cake")
+  var kept = Diary()
+  for (is_first, turn) in turns {
+    tab = if is_first { first } else { second }
+    ledger = tab.stored(:local, "ledger")
+    tab.visit(
+      if turn == :banquet { "/?banquet=1" } else { "/?rehearse={turn.name}&friend=9-9-9-9-9-9-9-9" }
+    )
+    for key in ["right", "enter"] { tab.press(key) }
+    expect (tab.stored(:local, "ledger") == ledger) == (turn != :banquet)
+    expect tab.stored(:local, "friend/1") == "1-2-3-4-5-6-7-8"
+    now = json.decode<Diary>(tab.stored(:local, "rehearsals") else json.encode(Diary()))
+    for kind in Kind.all {
+      (before, after) = (kept.served(kind), now.served(kind))
+      expect after.size == before.size + (if kind.name == turn.name { 1 } else { 0 })
+      expect after[..before.size] == before
+    }
+
+    kept = now
+  }
+}
+
+const unreadable = "Your saved rehearsals couldn't be read, so you're starting afresh."
+
+test "damaged rehearsals are told of until a table is served, and leave the banquets alone" {
+  tab = resumed(2)
+  tab.store(:local, "rehearsals", "garbage")
+  for address in ["/", "/?banquet=1"] {
+    tab.visit(address)
+    expect tab.count(role(:alert)) == 0
+  }
+
+  expect tab.texts(css(".masthead b")) == ["27 points"]
+  for address in ["/?rehearse=sugar&card=1", "/?rehearse=cake"] {
+    tab.visit(address)
+    expect tab.texts(role(:alert)) == [unreadable] and is_at_table(tab, "Warm-up")
+    expect tab.stored(:local, "rehearsals") == "garbage"
+  }
+
+  serve_by_keys(tab)
+  tab.click("Next table")
+  expect tab.count(role(:alert)) == 0 and tab.stored(:local, "rehearsals.unread") == "garbage"
+}
+
+test "a damaged ledger is neither mentioned nor touched by a rehearsal" {
+  set_time_limit(2m)
+  tab = open_tab("/")
+  tab.store(:local, "ledger", "garbage")
+  tab.visit("/?rehearse=runner")
+  for table in 0..6 {
+    expect tab.count(role(:alert)) == 0
+    serve_by_keys(tab)
+    tab.click(css(".onward"))
+  }
+
+  tab.click("Back to the invitation")
+  expect tab.texts(role(:alert))
+    == ["Your saved banquets couldn't be read, so you're starting afresh."]
+  expect tab.stored(:local, "ledger") == "garbage"
+}
+
+test "a tab that has its rehearsals goes on with them, unless another starts afresh" {
+  tab = rehearsing(:cake, [perfect, perfect, [0, 5]])
+  tab.store(:local, "rehearsals", "garbage")
+  expect is_at_table(tab, "Table 2 of 5") and tab.count(role(:alert)) == 0
+  serve_by_keys(open_tab("/?rehearse=cake"))
+  expect is_at_table(tab, "Table 1 of 5")
+  serve_by_keys(tab)
+  expect points_so_far(tab).size == 1
+}
+
+test "with storage full, a rehearsal reaches its card, and the next has other tables" {
+  set_time_limit(2m)
+  tab = open_tab("/")
+  if each(false, true) { tab.store(:local, "rehearsals", "garbage") }
+  tab.set_storage_full(true)
+  tab.visit("/?rehearse=corner")
+  rehearse(tab, :corner, 1, [40, 0, 5, 10, 25, 50])
+  expect tab.texts(css(".earned")) == ["100", "96", "86", "50", "20"]
+  tab.click("Rehearse again")
+  expect not tab.is_visible(unreadable)
+  serve(tab, layouts_of(:corner, 2)[0].answer)
+  expect tab.texts(css(".miss")) == ["0 cm from the fair spot"]
 }
