@@ -17,11 +17,15 @@ pub view Measurements(guests: List<Delegate>, shown: Verdict) {
 
 // Each guest's figure, and the outcry of the one who objects.
 pub view Reactions(layout: Layout, guests: List<Delegate>, shown: Verdict) {
-  for i, seat in layout.seats key i {
-    <PlaceCard seat={seat} who={guests[i]} figure={shown.figure(i)}/>
-  }
+  <PlaceCards layout={layout} guests={guests} shown={shown}/>
   if shown.complaint?.slighted is some(seat) {
     <Outcry layout={layout} seat={seat} who={guests[seat]}/>
+  }
+}
+
+pub view PlaceCards(layout: Layout, guests: List<Delegate>, shown: Verdict) {
+  for i, seat in layout.seats key i {
+    <PlaceCard seat={seat} who={guests[i]} figure={shown.figure(i)}/>
   }
 }
 

@@ -6,6 +6,7 @@ import ../rules/diary { table_count }
 import ../rules/puzzle { Puzzle }
 import ../rules/rehearsal { Rehearsal }
 import ../rules/steering
+import ../rules/verdict { Verdict }
 import ../words
 
 // `name` says how far the player has got, as in "Course 3 of 8".
@@ -41,6 +42,15 @@ pub fn Course.rehearsed(practice: Rehearsal, table: Int) -> Course {
     guests: cast.guests(practice.number, table, drill.puzzle.layout.seats.size),
     is_warm_up,
   }
+}
+
+// What the guests make of a piece that hasn't been served.
+pub fn Course.preview(self, piece: Point) -> Verdict? {
+  // No table that counts gives away a measurement.
+  claim (result is not none) == @is_warm_up
+  claim if result is some(shown) { identical(shown, verdict.judge(@puzzle, piece)) }
+
+  if @is_warm_up { verdict.judge(@puzzle, piece) } else { none }
 }
 
 pub view Heading(course: Course, children: view()) {

@@ -16,7 +16,7 @@
 }
 
 @media (max-width: 860px), (max-height: 560px) {
-  .watchers { display: none }
+  .watchers, .readout { display: none }
 }
 
 @keyframes beckon {

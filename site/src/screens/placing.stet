@@ -1,4 +1,5 @@
 // The screen on which the player moves a piece, and then commits to it.
+import ../art/findings { Measurements, PlaceCards }
 import ../art/portrait { Cameo }
 import ../art/scene { Scene }
 import ../art/svg
@@ -9,6 +10,7 @@ import ../rules/room
 import ../rules/steering
 import ../words
 import ./course { Course, Heading }
+import ./report { Figures }
 
 // A finger that lands this near the piece carries it from the side, so as not to hide it.
 const finger_reach = 90.0
@@ -38,6 +40,12 @@ pub view Placing(course: Course, children: view(), on.serve: Point) {
   live layout = course.puzzle.layout
   live wording = words.about(course.puzzle.kind)
   live piece = @moved_to else course.start
+  live preview = course.preview(@piece)
+  live moods = if @preview is some(shown) {
+    cast.moods(shown.complaint, course.guests.size)
+  } else {
+    course.guests.map(_ => Mood.watchful)
+  }
 
   fn take_hold(event: PointerEvent) {
     if event.button != 0 or @grip is not none { return }
@@ -82,16 +90,17 @@ pub view Placing(course: Course, children: view(), on.serve: Point) {
         on.pointercancel={let_go(event)}
         on.lostpointercapture={let_go(event)}
       >
-        <Scene
-          layout={@layout}
-          guests={course.guests}
-          moods={course.guests.map(_ => Mood.watchful)}
-          watching={@piece}
-        >
-          <Setting layout={@layout} piece={@piece} is_served={false}/>
+        <Scene layout={@layout} guests={course.guests} moods={@moods} watching={@piece}>
+          view underlay() {
+            if @preview is some(shown) { <Measurements guests={course.guests} shown={shown}/> }
+          }
+          <Setting layout={@layout} piece={@piece} is_served={@preview is not none}/>
           <circle class="focus-ring" r="41" transform={svg.moved_to(@piece)}/>
           if @moved_to is none {
             <circle class="beacon" r="46" transform={svg.moved_to(@piece)}/>
+          }
+          if @preview is some(shown) {
+            <PlaceCards layout={@layout} guests={course.guests} shown={shown}/>
           }
         </Scene>
       </svg>
@@ -102,10 +111,17 @@ pub view Placing(course: Course, children: view(), on.serve: Point) {
         children()
       </Heading>
       <section class="notes">
-        <Watchers course={course}/>
+        if @preview is some(shown) {
+          <div class="readout"><Figures course={course} verdict={shown}/></div>
+        } else {
+          <Watchers course={course}/>
+        }
         <button class="primary onward" disabled={@moved_to is none} on.click={serve()}>
           {@wording.serve}
         </button>
+        if course.is_warm_up {
+          <p class="hint">"This one earns no points. The next five count, and show no figures."</p>
+        }
         <Hint has_moved={@moved_to is not none}/>
       </section>
     </div>

@@ -1,5 +1,6 @@
-import test_tabs { BrowserTab, css, open_blank_tab, open_tab }
-import ../playing { is_at, position, put, resumed }
+import test_tabs { BrowserTab, css, open_blank_tab, open_tab, wait }
+import ../playing { at_course, is_at, layouts_of, position, put, resumed }
+import ../rules/figure { Kind }
 
 with test_tabs
 
@@ -147,4 +148,48 @@ test "a click on the carpet beside the game's title doesn't leave the course" {
   tab.pointer_down()
   tab.pointer_up()
   expect tab.address() == "/?banquet=1" and is_at(tab, ".piece", 400.0, 300.0)
+}
+
+test "on a warm-up, the figures and faces follow the piece" {
+  tab = open_tab("/?rehearse=teapot")
+  layout = layouts_of(:teapot, 1)[0]
+  put(tab, layout.middle)
+  reaches = layout.seats.map(seat => seat.place.distance(layout.middle))
+  figures = reaches.map(reach => "{reach.to_fixed(0)} cm")
+  expect tab.texts(css(".place-card")) == figures and tab.texts(css(".figures b")) == figures
+  furthest = reaches.find_where(reach => reach == reaches.max()) else panic("one is furthest")
+  angry = cast.guests(1, 0, 3)[furthest].title
+  expect tab.name_of(css(".guest.furious")) == "{angry}, furious"
+    and tab.has_text(css(".slighted"), angry)
+
+  put(tab, layout.answer)
+  level = "{layout.seats[0].place.distance(layout.answer).to_fixed(0)} cm"
+  expect tab.texts(css(".place-card")) == [level, level, level]
+  expect tab.count(css(".guest.content")) == 3
+  tab.press("right")
+  expect tab.count(css(".guest.furious")) == 1
+}
+
+const giveaways = ".gauge, .place-card, .figures, .guest:not(.watchful), .cloth:not([r='24'])"
+
+test "only a warm-up measures before it's served, and none marks the answer or the middle" {
+  set_time_limit(3m)
+  kind = Kind.all[each(0..Kind.all.size)]
+  tab = at_course(1, kind)
+  tab.set_reduced_motion(true)
+  tab.press("right")
+  expect tab.count(css(giveaways)) == 0
+  tab.visit("/?rehearse={kind.word}")
+  for table in 0..6 {
+    for key in ["right", "enter"] {
+      expect (tab.count(css(giveaways)) > 0) == (table == 0)
+      expect tab.count(css(".fair, .middle, .stroke")) == 0
+      tab.press(key)
+    }
+
+    wait(1s)
+    tab.click(css(".onward"))
+  }
+
+  expect tab.is_visible("Rehearse again")
 }
