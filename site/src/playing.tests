@@ -67,6 +67,9 @@ pub fn at_course(number: Number, kind: Kind) -> BrowserTab {
   opened(book, "/?banquet={number}")
 }
 
+// The misses of a flawless rehearsal.
+pub const perfect: List<Int> = [0, 0, 0, 0, 0, 0]
+
 // Opens a rehearsal of this task, after earlier ones that missed by these distances. Each list
 // begins with its warm-up, and the last may be unfinished.
 pub fn rehearsing(kind: Kind, played: [List<Int>]) -> BrowserTab {

@@ -5,6 +5,7 @@ import ../art/tableware { Setting }
 import ../geometry/point { Point }
 import ../rules/banquet { Banquet, best_total }
 import ../rules/figure { Kind }
+import ../rules/habits
 import ../rules/layout { Layout }
 import ../rules/rehearsal { Rehearsal }
 import ../rules/room
@@ -13,6 +14,7 @@ import ../rules/verdict { Verdict }
 import ../saved
 import ../words
 import ./friend { Challenge, Comparison }
+import ./progress { Progress }
 import ./record { Record }
 
 pub view Card(feast: Banquet, verdicts: List<Verdict>, friend: List<Points>?, on.review: Int) {
@@ -71,6 +73,7 @@ pub view Card(feast: Banquet, verdicts: List<Verdict>, friend: List<Points>?, on
 pub view RehearsalCard(practice: Rehearsal, verdicts: List<Verdict>, on.review: Int) {
   live wording = words.about(practice.kind)
   live counted = rehearsal.counted(verdicts)
+  live summary = habits.habit(practice.kind, @counted)
 
   <main class="results">
     <article class="menu-card">
@@ -79,7 +82,9 @@ pub view RehearsalCard(practice: Rehearsal, verdicts: List<Verdict>, on.review: 
           <p class="eyebrow">"Rehearsal {practice.number} · {@wording.relation}"</p>
           <h1 tabindex="-1" autofocus>{@wording.title}</h1>
         </div>
+        if @summary is some(five) { <p class="total">"Average "<b>"{five.average_points}"</b></p> }
       </header>
+      <Progress practice={practice} pull={@summary?.pull_percent}/>
       <ol class="tiles five">
         for i, judged in @counted key i {
           <li>

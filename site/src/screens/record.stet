@@ -46,11 +46,7 @@ pub view Record() {
         match field {
           "keen" => "{row.keen} of {@banquets}"
           "middling" => "{row.middling} of {@banquets}"
-          "pull_rank" => if row.pull is some(percent) {
-            <Pull percent={percent}/>
-          } else {
-            "Too wild to tell"
-          }
+          "pull_rank" => <Pull pull={row.pull}/>
           else => "{@table.cell_text(row, field)}"
         }
       }
@@ -58,7 +54,12 @@ pub view Record() {
   </section>
 }
 
-view Pull(percent: Int) {
+// `pull` is none if every try was wild.
+pub view Pull(pull: Int?) {
+  if pull is some(percent) { <PullBar percent={percent}/> } else { "Too wild to tell" }
+}
+
+view PullBar(percent: Int) {
   <span class="pull">
     <svg viewBox="-108 -10 216 20" aria-hidden="true">
       <path class="scale" d="M -100 0 H 100"/>

@@ -36,7 +36,7 @@ const teapot = "Equally far from three points"
 const far_past = Placement { x: 486.0, y: 242.0 }
 
 // Finishes banquets 1, 2 and so on with the teapot at these places, and all else on its answer.
-fn after_teapots(places: [Placement]) -> BrowserTab {
+pub fn after_teapots(places: [Placement]) -> BrowserTab {
   var book = Ledger()
   for i, place in places {
     for index, course in Banquet(i + 1).courses {

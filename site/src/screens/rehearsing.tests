@@ -1,11 +1,9 @@
 import json
 import test_tabs { BrowserTab, css, open_tab, role, wait }
-import ../playing { is_at, layouts_of, put, rehearse, rehearsing, resumed, serve }
+import ../playing { is_at, layouts_of, perfect, put, rehearse, rehearsing, resumed, serve }
 import ../rules/diary { Diary }
 
 with test_tabs
-
-const perfect: List<Int> = [0, 0, 0, 0, 0, 0]
 
 fn points_so_far(tab: BrowserTab) -> List<Text> { tab.texts(css(".masthead li:not(.unserved)")) }
 

@@ -1,0 +1,108 @@
+import json
+import test_tabs { BrowserTab, css, open_tab }
+import ../geometry/point { Point }
+import ../playing { layouts_of, perfect, rehearse, rehearsing, serve }
+import ../rules/diary { Diary }
+import ../rules/figure { Kind }
+import ../rules/ledger { Placement }
+
+with test_tabs
+
+const mixed: List<Int> = [40, 0, 5, 10, 25, 50]
+
+fn history(tab: BrowserTab) -> List<Text> { tab.texts(css(".history li")) }
+
+// The card of the last of these rehearsals.
+fn card_after(kind: Kind, played: [List<Int>]) -> BrowserTab {
+  tab = rehearsing(kind, played)
+  tab.visit("/?rehearse={kind.word}&card={played.size}")
+  tab
+}
+
+test "a first rehearsal has its own average alone, and a better second one is a new best" {
+  set_time_limit(2m)
+  tab = card_after(:teapot, [mixed])
+  expect tab.texts(css(".total")) == ["Average 70"] and history(tab) == ["70"]
+  expect not tab.is_visible("A new best.") and not tab.has_text(css("main"), "At banquets")
+  tab.click("Rehearse again")
+  rehearse(tab, :teapot, 2, perfect)
+  for _ in 0..2 {
+    expect tab.texts(css(".total")) == ["Average 100"] and tab.texts(css(".lean")) == ["0%"]
+    expect history(tab) == ["70", "100"] and tab.is_visible("A new best.")
+    tab.reload()
+  }
+
+  tab.back()
+  expect history(tab) == ["70"] and not tab.is_visible("A new best.")
+}
+
+test "equaling the best isn't a new one, and nor is beating it by less than shows" {
+  (played, averages) = each(
+    ([mixed, perfect, perfect], "70 100 100"),
+    ([mixed, [0, 0, 0, 0, 0, 3], perfect], "70 100 100"),
+  )
+  tab = card_after(:teapot, played)
+  expect history(tab).join(" ") == averages and not tab.is_visible("A new best.")
+}
+
+test "the history has the last ten, and only of its own task" {
+  set_time_limit(2m)
+  tab = card_after(:teapot, [mixed] + List.filled(11, perfect))
+  expect history(tab) == List.filled(10, "100")
+  tab.visit("/?rehearse=cake")
+  rehearse(tab, :cake, 1, [0, 25, 25, 25, 25, 25])
+  expect history(tab) == ["50"] and not tab.is_visible("A new best.")
+}
+
+test "a best that's too old to be listed still has to be beaten" {
+  tab = card_after(:sugar, [perfect] + List.filled(10, mixed) + [[0, 5, 5, 5, 5, 5]])
+  expect history(tab)[8..] == ["70", "96"] and not tab.is_visible("A new best.")
+}
+
+// The first card of a task, with each piece this fraction of the way to the simple middle.
+fn card_with_pulls(kind: Kind, pulls: [F64]) -> BrowserTab {
+  var kept = Diary()
+  for table, layout in layouts_of(kind, 1) {
+    place = layout.allowed(layout.answer.toward(layout.middle, pulls[table]))
+    kept.serve(kind, 1, table, Placement { x: place.x, y: place.y })
+  }
+
+  tab = open_tab("/")
+  tab.store(:local, "rehearsals", json.encode(kept))
+  tab.visit("/?rehearse={kind.word}&card=1")
+  tab
+}
+
+test "two borders of five on the middle are a pull of 40%, whatever the warm-up was" {
+  tab = card_with_pulls(:border, [1.0, 0.0, 1.0, 0.0, 1.0, 0.0])
+  (keen, middling) = ("Seen truly", "Taken for the middle")
+  expect tab.texts(css(".tile .sight")) == [keen, middling, keen, middling, keen]
+  expect tab.texts(css(".lean")) == ["40%"]
+}
+
+test "wild tries are left out of the pull" {
+  (last, pull) = each((3.0, "Too wild to tell"), (1.0, "100%"))
+  expect card_with_pulls(:teapot, [0.0, 3.0, 3.0, 3.0, 3.0, last]).texts(css(".lean")) == [pull]
+}
+
+test "the card gives the record's average, and the banquet and the record stay as they were" {
+  set_time_limit(2m)
+  tab = record.after_teapots([Placement { x: 486.0, y: 242.0 }])
+  before = tab.screen()
+  tab.visit("/?rehearse=teapot")
+  rehearse(tab, :teapot, 1, perfect)
+  expect tab.is_visible("At banquets you average 2.")
+  tab.visit("/?banquet=1")
+  expect tab.texts(css(".total")) == ["702 / 800"] and tab.screen() == before
+  expect tab.texts(css(".record h2")) == ["Your eye, over 1 banquet"]
+  expect tab.texts(css("tr", showing: "three points"))
+    == ["Equally far from three points 2 0 of 1 0 of 1 Too wild to tell"]
+}
+
+test "an unfinished banquet gives no average" {
+  tab = card_after(:runner, [perfect])
+  tab.visit("/?banquet=1")
+  serve(tab, Point { x: 528.5, y: 337.0 })
+  tab.visit("/?rehearse=runner&card=1")
+  expect history(tab) == ["100"] and not tab.has_text(css("main"), "At banquets")
+}
