@@ -93,6 +93,11 @@ pub fn about(kind: Kind) -> Words {
   }
 }
 
+// A task's title without its "The", as in "Cake".
+pub fn noun(kind: Kind) -> Text { about(kind).title.replace("The ", "") }
+
+pub fn rehearse(kind: Kind) -> Text { "Rehearse the {noun(kind)}" }
+
 // What the most slighted guest says. `gap` is how much better off `rival` is.
 pub fn grievance(kind: Kind, gap: Str, rival: Str) -> Text {
   match kind {

@@ -5,7 +5,8 @@ import ../geometry/segment { Segment }
 import ../rules/layout { Layout }
 import ./svg
 
-// A cloth stays folded until it's served. If it grew to fit as it moved, it would be a gauge, which only a warm-up may have.
+// A cloth stays folded until it's served. If it grew to fit as it moved, it would be a gauge, which
+// only a warm-up may have.
 pub view Setting(layout: Layout, piece: Point, is_served: Bool) {
   if layout.track is some(track) { <path class="track" d={svg.along(track)}/> }
   match layout.figure {

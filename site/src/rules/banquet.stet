@@ -61,6 +61,36 @@ pub fn kinds_seen(verdicts: [Verdict], sight: Sight) -> List<Kind> {
   verdicts.filter(judged => judged.sight == sight).map(judged => judged.kind)
 }
 
+// The course that a card offers to rehearse.
+pub fn weakest(verdicts: [Verdict]) -> Int? {
+  claim (result is none) == every judged in verdicts { judged.sight == :keen }
+  claim if result is some(course) {
+    0 <= course < verdicts.size
+      and is_weak(verdicts[course], verdicts)
+      and every i, other in verdicts {
+        not is_weak(other, verdicts)
+          or verdicts[course].points < other.points
+          or (verdicts[course].points == other.points and course <= i)
+      }
+  }
+
+  is_fooled = verdicts.any(judged => judged.sight == :middling)
+  var found: Int? = none
+  for course, judged in verdicts {
+    if judged.sight == :keen or (is_fooled and judged.sight != :middling) { continue }
+    if found is some(earlier) and verdicts[earlier].points <= judged.points { continue }
+    found = course
+  }
+
+  found
+}
+
+// It was taken for the middle, or else none was, and it wasn't seen truly.
+spec fn is_weak(judged: Verdict, verdicts: [Verdict]) -> Bool {
+  judged.sight == :middling
+    or (judged.sight != :keen and every other in verdicts { other.sight != :middling })
+}
+
 // Everyone who plays on the same date gets the same banquet.
 pub fn of_the_day(day: time.Date) -> Number {
   1 + (day.day_number() - first_day.day_number()).floor_mod(last_number)

@@ -59,6 +59,10 @@ pub view Card(feast: Banquet, verdicts: List<Verdict>, friend: List<Points>?, on
       </ol>
       <footer>
         <SketchLegend/>
+        if banquet.weakest(verdicts) is some(course) {
+          kind = verdicts[course].kind
+          <a class="button ivory" href="?rehearse={kind.word}">{words.rehearse(kind)}</a>
+        }
         <Challenge number={feast.number} verdicts={verdicts}/>
         <a class="button primary" href="?banquet={saved.book.unopened(feast.number)}">
           "Another banquet"
@@ -82,7 +86,9 @@ pub view RehearsalCard(practice: Rehearsal, verdicts: List<Verdict>, on.review: 
           <p class="eyebrow">"Rehearsal {practice.number} · {@wording.relation}"</p>
           <h1 tabindex="-1" autofocus>{@wording.title}</h1>
         </div>
-        if @summary is some(five) { <p class="total">"Average "<b>"{five.average_points}"</b></p> }
+        if @summary is some(five) {
+          <p class="total">"Average "<b>"{five.average_points}"</b></p>
+        }
       </header>
       <Progress practice={practice} pull={@summary?.pull_percent}/>
       <ol class="tiles five">

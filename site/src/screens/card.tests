@@ -2,7 +2,7 @@ import test_tabs { BrowserTab, css }
 import ../playing { is_at, opened, resumed }
 import ../rules/banquet { Number }
 import ../rules/habits
-import ../rules/ledger { Ledger }
+import ../rules/ledger { Ledger, Placement }
 
 with test_tabs
 
@@ -70,4 +70,44 @@ test "in every sketch the piece is on top, and both marks show round it, even if
       expect tab.bounding_box(css(".tiles li:nth-child({i + 1}) {mark}")).width >= piece.width + 3.0
     }
   }
+}
+
+// What banquet 1's card offers, with these pieces moved and all the others on their answers.
+fn offer_after(moved: [(Kind, F64, F64)]) -> BrowserTab {
+  var book = Ledger()
+  for i, course in Banquet(1).courses {
+    answer = (course.kind, course.layout.answer.x, course.layout.answer.y)
+    (_, x, y) = moved.first_where(move => move.0 == course.kind) else answer
+    book.serve(1, i, Placement { x, y })
+  }
+
+  opened(book, "/?banquet=1")
+}
+
+const offer = "article a[href^='?rehearse']"
+
+test "the card offers the course that was taken for the middle, over one with fewer points" {
+  tab = offer_after([(:teapot, 486.0, 242.0), (:runner, 528.5, 337.0)])
+  expect tab.texts(css(".earned"))[..2] == ["13", "2"]
+  expect tab.texts(css(offer)) == ["Rehearse the Runner"]
+  tab.click("Rehearse the Runner")
+  expect tab.address() == "/?rehearse=runner" and tab.texts(css("h1")) == ["The Runner"]
+}
+
+test "of several that were taken for the middle, it offers the one with the fewest points" {
+  expect resumed(8).texts(css(offer)) == ["Rehearse the Candle"]
+}
+
+test "failing those, it offers the worst that wasn't seen truly, or none" {
+  expect offer_after([(:teapot, 486.0, 242.0)]).texts(css(offer)) == ["Rehearse the Teapot"]
+  expect offer_after([(:teapot, 349.8, 355.5), (:cake, 378.0, 273.4)]).texts(css(offer))
+    == ["Rehearse the Cake"]
+  expect offer_after([(:cake, 410.0, 280.0)]).count(css(offer)) == 0
+  expect offer_after([]).count(css(offer)) == 0
+}
+
+test "the earlier course wins a tie" {
+  tab = offer_after([(:teapot, 349.8, 355.5), (:cake, 383.0, 273.4)])
+  expect tab.texts(css(".tile:has(.close) .earned")) == ["50", "50"]
+  expect tab.texts(css(offer)) == ["Rehearse the Teapot"]
 }

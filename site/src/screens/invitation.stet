@@ -3,7 +3,9 @@ import locale
 import router
 import time
 import ../rules/banquet { Number, course_count, last_number }
+import ../rules/figure { Kind }
 import ../saved
+import ../words
 import ./afresh { AfreshNotice }
 import ./demonstration { Demonstration }
 
@@ -39,6 +41,9 @@ pub view Invitation(is_lost: Bool, is_unknown_task: Bool) {
           "The delegates will take offense at the smallest inequality, and you may not measure."
         </p>
         <AfreshNotice/>
+        if is_unknown_task {
+          <p class="alert warning" role="alert">"There's no such course to rehearse."</p>
+        }
       </header>
       <section class="notes">
         <ol>
@@ -52,16 +57,24 @@ pub view Invitation(is_lost: Bool, is_unknown_task: Bool) {
             "That link's banquet doesn't exist. They run from 1 to {last_number}."
           </p>
         }
-        if is_unknown_task {
-          <p class="alert warning" role="alert">"There's no such course to rehearse."</p>
-        }
         <a class="button primary onward" href="?banquet={@today}">
           {welcome(saved.book.served(@today).size)}
         </a>
         <ByNumber today={@today}/>
+        <Rehearsals/>
       </section>
     </div>
   </main>
+}
+
+// These are plain links, so that today's banquet is still what the eye goes to.
+view Rehearsals() {
+  <nav aria-labelledby="rehearse">
+    <p id="rehearse">"Or rehearse one course:"</p>
+    for kind in Kind.all {
+      <a href="?rehearse={kind.word}" aria-label={words.rehearse(kind)}>{words.noun(kind)}</a>
+    }
+  </nav>
 }
 
 view ByNumber(today: Number) {

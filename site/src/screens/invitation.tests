@@ -1,5 +1,5 @@
 import test_tabs { becomes_true, css, open_tab, role, wait }
-import ../playing { put }
+import ../playing { put, rehearsing }
 import ../rules/room
 
 with test_tabs
@@ -49,4 +49,40 @@ test "the demonstration gives offense, puts it right, and goes on to another tab
   expect tab.count(css(".guest.furious")) == 1 and tab.count(css(".cloth")) == 0
   expect becomes_true(12s, () => tab.count(css(".guest.content")) == 3)
   expect becomes_true(5s, () => tab.count(css(".cloth")) == 1)
+}
+
+test "all eight tasks are offered, and today's banquet is still the one main button" {
+  set_time_limit(2m)
+  tab = open_tab("/")
+  expect tab.texts(css(".primary")) == ["Lay today's banquet"]
+  for name in ["Teapot", "Sugar", "Cloth", "Cake", "Corner", "Candle", "Runner", "Border"] {
+    tab.click("Rehearse the {name}")
+    expect tab.address() == "/?rehearse={name.lower_ascii()}"
+      and tab.texts(css("h1")) == ["The {name}"]
+    tab.back()
+  }
+}
+
+test "a rehearsal is still there after a banquet's course and another task's warm-up" {
+  set_time_limit(2m)
+  tab = rehearsing(:square, [[20, 0]])
+  tab.click("A Table Without a Head")
+  for way_in in ["Lay today's banquet", "Rehearse the Cloth"] {
+    tab.click(way_in)
+    for key in ["right", "enter"] { tab.press(key) }
+    tab.click("A Table Without a Head")
+  }
+
+  tab.click("Rehearse the Candle")
+  expect tab.texts(css(".brief .eyebrow")) == ["Table 2 of 5 · A right angle"]
+  expect tab.texts(css(".masthead li:not(.unserved)")) == ["100"]
+}
+
+test "the notice of an unknown task is in view on a phone, and so is today's banquet" {
+  tab = open_tab("/?rehearse=soup")
+  tab.resize(390, 700)
+  (notice, button) = (tab.bounding_box(role(:alert)), tab.bounding_box(css(".primary")))
+  expect notice.y >= 0.0
+    and notice.y + notice.height <= button.y
+    and button.y + button.height <= 700.0
 }

@@ -96,7 +96,7 @@ test "the card gives the record's average, and the banquet and the record stay a
   expect tab.texts(css(".total")) == ["702 / 800"] and tab.screen() == before
   expect tab.texts(css(".record h2")) == ["Your eye, over 1 banquet"]
   expect tab.texts(css("tr", showing: "three points"))
-    == ["Equally far from three points 2 0 of 1 0 of 1 Too wild to tell"]
+    == ["Equally far from three points 2 0 of 1 0 of 1 Too wild to tell Rehearse"]
 }
 
 test "an unfinished banquet gives no average" {

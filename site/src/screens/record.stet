@@ -10,13 +10,23 @@ import ../words
 // after the highest.
 const below_every_pull = -101
 
-data Row { relation: Text, points: Int, keen: Int, middling: Int, pull: Int?, pull_rank: Int }
+data Row {
+  word: Text,
+  relation: Text,
+  points: Int,
+  keen: Int,
+  middling: Int,
+  pull: Int?,
+  pull_rank: Int,
+}
+
 Row is fields.Fields
 
 pub view Record() {
   live verdicts = habits.finished_verdicts(saved.book)
   live banquets = @verdicts.size / course_count
   live rows = habits.habits(@verdicts).map(habit => Row {
+    word: habit.kind.word,
     relation: words.about(habit.kind).relation,
     points: habit.average_points,
     keen: habit.times_keen,
@@ -31,6 +41,7 @@ pub view Record() {
     data_table.column("keen", "Seen truly", cell_class: "wide-only"),
     data_table.column("middling", "Taken for the middle", cell_class: "wide-only"),
     data_table.column("pull_rank", "Pull to the middle"),
+    data_table.actions_column("Practice", width: 110),
   ]
   live table = data_table.table(@rows, row => row.relation, @columns, default_sort: "-points")
 
@@ -47,6 +58,9 @@ pub view Record() {
           "keen" => "{row.keen} of {@banquets}"
           "middling" => "{row.middling} of {@banquets}"
           "pull_rank" => <Pull pull={row.pull}/>
+          "actions" => <a href="?rehearse={row.word}" aria-label="Rehearse: {row.relation}">
+            "Rehearse"
+          </a>
           else => "{@table.cell_text(row, field)}"
         }
       }
