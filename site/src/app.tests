@@ -1,5 +1,5 @@
 import test_tabs { BrowserTab, css, open_tab, wait }
-import ./playing { moves, resumed, serve }
+import ./playing { moves, perfect, rehearsing, resumed, serve }
 
 with test_tabs
 
@@ -63,6 +63,42 @@ test "all that a mouse can do, from the invitation to a challenge, can be done b
   expect tab.value(css(".letter")) == tab.copied()
   choose(tab, "Another banquet")
   expect tab.address() == "/?banquet=59"
+}
+
+test "a rehearsal can be played by keys, from the invitation to another one" {
+  set_time_limit(2m)
+  tab = open_tab("/")
+  tab.set_frame_rate(4)
+  choose(tab, "Rehearse the Sugar")
+  for table in 0..6 {
+    for key in ["right", "down"] { tab.press(key) }
+    for target in ["The table", "Skip to the verdict"] { choose(tab, target) }
+    choose(tab, if table < 5 { "Next table" } else { "See your card" })
+  }
+
+  for target in [css(".tiles li:last-child button"), "Skip to the verdict", "See your card"] {
+    choose(tab, target)
+  }
+
+  choose(tab, "Rehearse again")
+  expect tab.address() == "/?rehearse=sugar" and tab.is_focused("The table")
+}
+
+test "a rehearsal's card and its warm-up fit a phone" {
+  (width, height) = each((360, 700), (844, 390))
+  tab = rehearsing(:cake, List.filled(10, perfect))
+  tab.resize(width, height)
+  expect not tab.overflows_horizontally(css("html"))
+  tab.visit("/?rehearse=cake&card=10")
+  expect tab.count(css(".history li")) == 10 and not tab.overflows_horizontally(css(".results"))
+}
+
+test "nothing breaks under random use of a rehearsal" {
+  set_time_limit(3m)
+  tab = rehearsing(:cloth, [perfect[..each(0, 5)]])
+  tab.set_frame_rate(10)
+  tab.run_random_steps(40)
+  expect tab.count(css("h1")) == 1
 }
 
 test "nothing breaks under random use" {

@@ -19,9 +19,11 @@ pub fn serve(number: Number, course: Int, piece: Point) {
   @slot.change(it => it.serve(number, course, Placement { x: piece.x, y: piece.y }))
 }
 
-live diary_slot = storage.slot("rehearsals", Diary())
+// On a phone, the usual notice of a failed save would cover the button that goes on.
+live diary_slot = storage.slot("rehearsals", Diary(), shows_notice: false)
 pub live rehearsals = @diary_slot.value
 pub live is_rehearsing_afresh = @diary_slot.is_unreadable and @diary_slot.found is none
+pub live is_rehearsal_unsaved = @diary_slot.has_failed
 
 pub fn rehearse(kind: Kind, number: Ordinal, table: Int, piece: Point) {
   @diary_slot.change(it => it.serve(kind, number, table, Placement { x: piece.x, y: piece.y }))

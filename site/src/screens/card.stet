@@ -13,6 +13,7 @@ import ../rules/score { Points }
 import ../rules/verdict { Verdict }
 import ../saved
 import ../words
+import ./afresh { RehearsalNotices }
 import ./friend { Challenge, Comparison }
 import ./progress { Progress }
 import ./record { Record }
@@ -90,6 +91,7 @@ pub view RehearsalCard(practice: Rehearsal, verdicts: List<Verdict>, on.review: 
           <p class="total">"Average "<b>"{five.average_points}"</b></p>
         }
       </header>
+      <RehearsalNotices/>
       <Progress practice={practice} pull={@summary?.pull_percent}/>
       <ol class="tiles five">
         for i, judged in @counted key i {

@@ -5,7 +5,7 @@ import ../rules/diary { Ordinal, table_count }
 import ../rules/figure { Kind }
 import ../rules/rehearsal { Rehearsal }
 import ../saved
-import ./afresh { RehearsalsAfreshNotice }
+import ./afresh { RehearsalNotices }
 import ./card { RehearsalCard }
 import ./course { Course }
 import ./masthead { Masthead }
@@ -71,7 +71,7 @@ view Tables(kind: Kind, number: Ordinal) {
     />
   } else if @next < table_count {
     <Placing key={@next} course={Course.rehearsed(@practice, @next)} on.serve={serve(@next, value)}>
-      <RehearsalsAfreshNotice/>
+      <RehearsalNotices/>
     </Placing>
   } else {
     <RehearsalCard practice={@practice} verdicts={@verdicts} on.review={@reviewing = value}/>

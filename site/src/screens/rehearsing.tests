@@ -253,8 +253,16 @@ test "with storage full, a rehearsal reaches its card, and the next has other ta
   tab.visit("/?rehearse=corner")
   rehearse(tab, :corner, 1, [40, 0, 5, 10, 25, 50])
   expect tab.texts(css(".earned")) == ["100", "96", "86", "50", "20"]
+  expect tab.texts(role(:alert)) == ["This device couldn't save your rehearsal."]
   tab.click("Rehearse again")
-  expect not tab.is_visible(unreadable)
+  expect tab.texts(role(:alert)) == ["This device couldn't save your rehearsal."]
+  tab.set_storage_full(false)
   serve(tab, layouts_of(:corner, 2)[0].answer)
   expect tab.texts(css(".miss")) == ["0 cm from the fair spot"]
+
+  // Once there's room, all that was played is saved.
+  tab.click("Next table")
+  expect tab.count(role(:alert)) == 0
+  tab.visit("/?rehearse=corner&card=1")
+  expect tab.texts(css(".total")) == ["Average 70"]
 }

@@ -1,7 +1,7 @@
 import test_tabs { BoundingBox, BrowserTab, becomes_true, css, wait }
 import ../geometry/point { Point }
 import ../geometry/segment { Segment }
-import ../playing { at_course, is_at, moves, put, resumed, serve }
+import ../playing { at_course, is_at, moves, perfect, put, rehearsing, resumed, serve }
 import ../rules/figure { Kind }
 import ../rules/room
 
@@ -209,7 +209,9 @@ test "the runner's hem goes from its pin to where it was left" {
 
 // Names a part of the verdict that's out of the window, or that another part covers.
 fn obscured(tab: BrowserTab, width: Int, height: Int) -> Text? {
-  parts = [".stage > svg", ".points", ".score .sight", "blockquote", "figcaption", ".onward"]
+  parts = [
+    ".stage > svg", ".points, .unscored", ".score .sight", "blockquote", "figcaption", ".onward",
+  ]
   boxes = parts.map(part => tab.bounding_box(css(part)))
   for i, box in boxes {
     is_across = box.x >= 0.0 and box.x + box.width <= F64(width)
@@ -257,6 +259,31 @@ test "every task's verdict is in full view on an upright phone, whether or not a
 
     tab.click("Put it right")
   }
+}
+
+test "so is the verdict of every task's warm-up, and of a table that counts" {
+  set_time_limit(3m)
+  tab = rehearsing(Kind.all[each(0..Kind.all.size)], [])
+  tab.resize(390, 700)
+  tab.set_reduced_motion(true)
+  for table in 0..2 {
+    for key in ["right", "enter"] { tab.press(key) }
+    expect tab.count(css(".points")) == table and tab.count(css(".outcry")) == 1
+    expect obscured(tab, 390, 700) is none
+    wait(1s)
+    tab.click("Next table")
+  }
+}
+
+test "with storage full, nothing covers the button that goes on from a rehearsal's verdict" {
+  tab = rehearsing(:sugar, [perfect[..5]])
+  tab.resize(390, 700)
+  tab.set_storage_full(true)
+  serve(tab, room.center)
+  expect obscured(tab, 390, 700) is none and not tab.is_visible("Dismiss")
+  wait(1s)
+  tab.click("See your card")
+  expect tab.is_visible("This device couldn't save your rehearsal.")
 }
 
 // With less motion, no short screen of drawing comes between the card and the verdict.
