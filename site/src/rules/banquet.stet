@@ -64,25 +64,35 @@ pub fn kinds_seen(verdicts: [Verdict], sight: Sight) -> List<Kind> {
 // The course that a card offers to rehearse.
 pub fn weakest(verdicts: [Verdict]) -> Int? {
   claim (result is none) == every judged in verdicts { judged.sight == :keen }
-  claim if result is some(course) {
-    0 <= course < verdicts.size
-      and is_weak(verdicts[course], verdicts)
-      and every i, other in verdicts {
-        not is_weak(other, verdicts)
-          or verdicts[course].points < other.points
-          or (verdicts[course].points == other.points and course <= i)
-      }
-  }
+  claim if result is some(course) { is_weakest(course, verdicts, verdicts.size) }
 
   is_fooled = verdicts.any(judged => judged.sight == :middling)
   var found: Int? = none
   for course, judged in verdicts {
+    invariant if found is some(so_far) {
+      is_weakest(so_far, verdicts, course)
+    } else {
+      every i in 0..course { not is_weak(verdicts[i], verdicts) }
+    }
+
     if judged.sight == :keen or (is_fooled and judged.sight != :middling) { continue }
     if found is some(earlier) and verdicts[earlier].points <= judged.points { continue }
     found = course
   }
 
   found
+}
+
+// Of the weak ones among the first `count`, it has the fewest points, and is the earliest that
+// does.
+spec fn is_weakest(course: Int, verdicts: [Verdict], count: Int) -> Bool {
+  0 <= course < count <= verdicts.size
+    and is_weak(verdicts[course], verdicts)
+    and every i in 0..count {
+      not is_weak(verdicts[i], verdicts)
+        or verdicts[course].points < verdicts[i].points
+        or (verdicts[course].points == verdicts[i].points and course <= i)
+    }
 }
 
 // It was taken for the middle, or else none was, and it wasn't seen truly.

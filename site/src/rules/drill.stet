@@ -24,6 +24,11 @@ pub proof fn tables_are_kept_apart(drill: Drill, feast: Banquet, other: Drill) {
   spec table = drill.puzzle.layout.table
   claim every course in feast.courses { not identical(course.layout.table, table) }
   claim other.puzzle.kind == drill.puzzle.kind or not identical(other.puzzle.layout.table, table)
+
+  prove room.aisle_round(table) != F64(room.banquet_aisle)
+  prove every course in feast.courses {
+    room.aisle_round(course.layout.table) == F64(room.banquet_aisle)
+  }
 }
 
 // The first tables of a task's series. Saved rehearsals hold only the places of their pieces, so
@@ -40,6 +45,13 @@ pub fn series(kind: Kind, count: Size) -> List<Drill> {
   var rng = random.new(banquet.last_number + 1 + Int(kind))
   var drills = List<Drill>(), seen = Set<List<(Int, Int)>>()
   while drills.size < count {
+    invariant every kept in drills { seen.has(outline(kept.puzzle.layout.table)) }
+    invariant every i, kept in drills {
+      every earlier in 0..i {
+        outline(drills[earlier].puzzle.layout.table) != outline(kept.puzzle.layout.table)
+      }
+    }
+
     drill = propose(kind, edit rng) else continue
     shape = outline(drill.puzzle.layout.table)
     if seen.has(shape) { continue }
