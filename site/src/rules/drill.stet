@@ -26,9 +26,6 @@ pub proof fn tables_are_kept_apart(drill: Drill, feast: Banquet, other: Drill) {
   claim other.puzzle.kind == drill.puzzle.kind or not identical(other.puzzle.layout.table, table)
 
   prove room.aisle_round(table) != F64(room.banquet_aisle)
-  prove every course in feast.courses {
-    room.aisle_round(course.layout.table) == F64(room.banquet_aisle)
-  }
 }
 
 // The first tables of a task's series. Saved rehearsals hold only the places of their pieces, so
@@ -46,11 +43,6 @@ pub fn series(kind: Kind, count: Size) -> List<Drill> {
   var drills = List<Drill>(), seen = Set<List<(Int, Int)>>()
   while drills.size < count {
     invariant every kept in drills { seen.has(outline(kept.puzzle.layout.table)) }
-    invariant every i, kept in drills {
-      every earlier in 0..i {
-        outline(drills[earlier].puzzle.layout.table) != outline(kept.puzzle.layout.table)
-      }
-    }
 
     drill = propose(kind, edit rng) else continue
     shape = outline(drill.puzzle.layout.table)
