@@ -3,7 +3,7 @@
 A game of geometry by eye. Touchy diplomats sit at an oddly shaped table, and you place a dish or an
 edge where it looks fair. Compass and straightedge then find the true position, and the guest you
 slighted most objects. After eight courses, a card shows which relations you see well and which you
-confuse with the simple middle.
+confuse with the simple middle. You can then rehearse any one of them.
 
     stet run --watch    # serves it at http://127.0.0.1:8080
     stet test           # needs Node 22.15 or later, and Chromium
@@ -93,7 +93,7 @@ banquet, the record or a friend's points.
   last ten rehearsals, ending with this one. It says "A new best." if this average, as shown, beats
   every earlier one, including those that are no longer listed. A first rehearsal doesn't say it.
 - A table is served once, and another tab that was at it moves on, as at a banquet. With storage full,
-  rehearsals go on until the page is reloaded.
+  rehearsals go on until the page is reloaded, and say "This device couldn't save your rehearsal."
 - While the saved rehearsals can't be read, a rehearsal says so, and you start afresh. The notice goes
   once you serve a table, and the old text is then set aside under "rehearsals.unread". A tab that had
   already read them goes on with them. Unreadable rehearsals don't affect banquets, nor the reverse.
@@ -101,7 +101,8 @@ banquet, the record or a friend's points.
 ## The rules, and how they're kept
 
 A proof says nothing of a call that panics or never ends. That every banquet can be dealt and judged
-is only tested, on all 9999 of them.
+is only tested, on all 9999 of them. What's tested below on "every table" is tested on those, and on
+the first 200 rehearsals of each task.
 
 **Every task has one answer on the table, and nearly degenerate layouts are rejected.**
 - Checked on every deal, by `Layout.is_sound`:
@@ -143,8 +144,9 @@ is only tested, on all 9999 of them.
   the sum of those scores.
 - Proved: serving a course adds it only if it's the next, and touches no other banquet. No method of
   the ledger changes or loses an earlier placement. The compiler checks that the page only writes to
-  storage through `saved.serve` and `saved.remember_friend`, and the second is proved never to write
-  under the ledger's keys. So remembering a friend's points can't touch a placement, in any tab.
+  storage through `saved.serve`, `saved.remember_friend` and `saved.rehearse`, and the second is proved
+  never to write under the ledger's keys. So remembering a friend's points can't touch a placement, in
+  any tab.
 - Only tested: bringing a placement onto the table, the scale's figures, and saving and reloading,
   which includes that `saved.serve` adds one placement and keeps the rest. So is which friend's
   points are remembered and shown.
@@ -169,15 +171,40 @@ is only tested, on all 9999 of them.
   would be judged astray, both on every table. So are finding the record's verdicts, its averages,
   its order, and all that's drawn.
 
+**A rehearsal's tables are new, and teach no trick.**
+- Checked on every deal: the table leaves exactly the floor that was asked for, and a rehearsal's
+  piece starts at least 40 cm from the answer and 50 cm from the middle, where it would be astray.
+- Proved from those checks: no rehearsal's table is a banquet's, or another task's, and each is as
+  sound as a banquet's. No two tables in a task's series have the same corners.
+- Only tested: that the demonstration has the banquets' size of table, and that a longer series begins
+  with the same tables. The first 200 rehearsals of each task have fingerprints, which are checked as
+  the banquets' are, since a saved rehearsal holds only its placements.
+- Only tested: the answer is past the middle on 40 to 60% of tables, in every run of 200 among a
+  sliding task's first 600 rehearsals.
+
+**Rehearsing changes no banquet, and a table that counts gives nothing away.**
+- Proved: serving a table adds it only if it's the next, and touches no other task. No method of the
+  diary, which holds the rehearsals, changes or loses a placement. An address opens the first
+  unfinished rehearsal, unless it has the number of a finished one.
+- Proved: a piece has a verdict before it's served only on a warm-up, a banquet's course is never one,
+  and picking out the verdicts that count drops just the warm-up's.
+- Proved, given a task's averages: the last ten are listed, and a new best is exactly as "Rehearsing"
+  says. So is the course that a banquet's card offers, given its verdicts.
+- Only tested: that a rehearsal writes only under its own key, and leaves the ledger, the record and a
+  friend's points as they were. So are the averages and the pull, two tabs, reloads, damaged and full
+  storage, and that the page draws no measurement without such a verdict.
+
 **What's shown can be seen.**
 - Only tested: that each task's verdict fits, in seven upright windows, that lines keep off the words,
   that shares keep their colors, and that a sketch shows its three places. Those tests go by boxes and
   style sheets, and read no pixels. The phone's layout leaves about 40 pixels for wider fonts.
+- Only tested: that each task's verdict fits in a rehearsal too, at 390 by 700.
 - Only tested: the notice about saves that can't be read, and that an older save still opens.
 
 **The whole game can be played by keyboard.**
-- Only tested: a banquet is played by keys alone, from the invitation to a challenge. On every table,
-  each arrow key moves a piece that's at the answer by a whole step, and its opposite takes it back.
+- Only tested: a banquet is played by keys alone, from the invitation to a challenge, and so is a
+  rehearsal. On every table, each arrow key moves a piece that's at the answer by a whole step, and its
+  opposite takes it back.
 
 ## The code
 
@@ -186,11 +213,13 @@ All of it is in site/src.
 | Folder | What's there |
 |-|-|
 | geometry/ | points, segments, circles, triangles and polygons |
-| rules/ | dealing, measuring, judging, drafting and the ledger, with no vars or views |
+| rules/ | dealing, measuring, judging, drafting, the ledger and the diary, with no vars or views |
 | courses/ | a file for each task, which proposes a table and constructs its answer |
 | art/ | the SVG drawings |
-| screens/ | the invitation, placing, the reveal and the card |
+| screens/ | the invitation, placing, the reveal and the cards, for banquets and rehearsals |
 
 The page uses Stet's look, and extra/data_table for the record. It leaves out widgets/shortcuts,
 since its only keys steer a piece and there are no commands to list. It leaves out widgets/toasts,
-since a challenge's text has to stay in view for someone whose browser won't copy it.
+since a challenge's text has to stay in view for someone whose browser won't copy it. A rehearsal's
+history is a list of ten figures drawn as columns, with nothing to sort, so it isn't a data table. A
+rehearsal has its own notice of a failed save, since on a phone Stet's covers the button that goes on.

@@ -1,4 +1,6 @@
 import ./banquet { Banquet }
+import ./drill
+import ./figure { Kind }
 import ./verdict
 
 test "the sugar of banquet 5267, which once started right on the middle, starts well away" {
@@ -41,14 +43,21 @@ test "left and right go opposite ways on the upright track of banquet 1489" {
 test "on every table, each key takes a whole step and its opposite takes it back" {
   set_time_limit(5m)
   keys = [(Point { x: 8.0 }, Point { x: -8.0 }), (Point { y: 8.0 }, Point { y: -8.0 })]
+  var layouts = List<Layout>()
   for number in 1..=banquet.last_number {
-    for layout in Banquet(number).courses.map(course => course.layout) {
-      for (key, opposite) in keys {
-        moved = nudged(layout, layout.answer, key)
-        expect moved.distance(layout.answer).is_near(8.0, 1e-9)
-        expect (moved - layout.answer).dot(key) >= 0.0
-        expect nudged(layout, moved, opposite).distance(layout.answer) < 1e-9
-      }
+    layouts.append(Banquet(number).courses.map(course => course.layout))
+  }
+
+  for kind in Kind.all {
+    layouts.append(drill.series(kind, drill.many).map(table => table.puzzle.layout))
+  }
+
+  for layout in layouts {
+    for (key, opposite) in keys {
+      moved = nudged(layout, layout.answer, key)
+      expect moved.distance(layout.answer).is_near(8.0, 1e-9)
+      expect (moved - layout.answer).dot(key) >= 0.0
+      expect nudged(layout, moved, opposite).distance(layout.answer) < 1e-9
     }
   }
 }
