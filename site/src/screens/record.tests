@@ -108,3 +108,14 @@ test "each row offers its own task to rehearse, even after a flawless banquet" {
     tab.back()
   }
 }
+
+test "a row's link is in view at any width, without scrolling sideways" {
+  set_time_limit(2m)
+  tab = after_teapots([far_past])
+  for width in [360, 600, 740, 760, 761, 770, 820, 900, 1000, 1061, 1280] {
+    tab.resize(width, 900)
+    (link, card) =
+      (tab.bounding_box(css("tbody tr:first-child a")), tab.bounding_box(css(".record > p")))
+    expect link.x + link.width <= card.x + card.width + 1.0
+  }
+}
