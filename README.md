@@ -56,13 +56,29 @@ or by Enter. After the verdict, **Put it right** shows the table as it should ha
   the label, the whole objection and the button that goes on, all at once. To make room, the table
   may shrink, and the instruction goes once the piece is served. The rest may need scrolling.
 - A course is served once. Placements are saved in the browser, so a reload goes on to the next
-  course, and a finished banquet shows its card. The record under the card covers finished banquets.
-  A piece that hasn't been served isn't saved, and a browser that's killed can lose its last minute.
+  course, and a finished banquet shows its card. The record under the card covers the finished banquets
+  that you haven't forgotten. A piece that hasn't been served isn't saved, and a browser that's killed
+  can lose its last minute.
 - While the saved games can't be read, the invitation and the banquet say so, and you start afresh.
   The notice goes once you serve a course, and the old text is then set aside under "ledger.unread".
   A tab that had already read the games goes on with them, and shows no notice.
 - **Another banquet** counts back from the one just played, to one that you haven't begun. It doesn't
   know the date, since any banquet can be chosen by number.
+
+## Forgetting a banquet
+
+- A finished banquet's card has a quiet button, **Forget this banquet**, and a rehearsal's has none.
+  It asks "Forget banquet 1? This can't be undone.", with the focus on **Keep it**. That button,
+  Escape, Back and a reload all change nothing.
+- **Forget it** leads to the invitation, which says "Banquet 1 is forgotten." until you leave or reload.
+  From then on, in every tab, the record and a rehearsal's "At banquets you average" are as if you'd
+  never played that banquet. No other banquet changes, and nor does a rehearsal or a friend's points.
+- A forgotten banquet can't be played again, since a course is served once and you've seen its
+  answers. Its placements stay in storage, but its address only says that it's forgotten, above the
+  record if any banquet is left in that. **Another banquet** passes over it, and if it's today's, the
+  invitation offers another.
+- With storage full, the page says that it couldn't be saved. The banquet is then forgotten only in
+  that tab, and is back after a reload.
 
 ## Rehearsing
 
@@ -89,7 +105,7 @@ banquet, the record or a friend's points.
   finished, the address gains its number, as in `?rehearse=cake&card=3`, so that a reload or Back shows
   that card. A number that this browser hasn't finished is ignored.
 - The card has the five sketches, their average and pull as the record works them out, and the
-  record's average for that task if a banquet has been finished. It lists the averages of the task's
+  record's average for that task if the record has a banquet. It lists the averages of the task's
   last ten rehearsals, ending with this one. It says "A new best." if this average, as shown, beats
   every earlier one, including those that are no longer listed. A first rehearsal doesn't say it.
 - A table is served once, and another tab that was at it moves on, as at a banquet. With storage full,
