@@ -16,10 +16,8 @@ pub data Habit {
   pull_percent: Int?,
 }
 
-// Only whole banquets count, so that every kind of task has been tried equally often.
-pub fn finished_verdicts(book: Ledger) -> List<Verdict> {
-  numbers = book.sittings.keys().filter(number => book.is_finished(number))
-  numbers.flat_map(number => Banquet(number).verdicts(book.places(number)))
+pub fn recorded_verdicts(book: Ledger) -> List<Verdict> {
+  book.recorded().flat_map(number => Banquet(number).verdicts(book.places(number)))
 }
 
 pub fn habits(verdicts: [Verdict]) -> List<Habit> {

@@ -10,30 +10,48 @@ pub fn play(edit book: Ledger, number: banquet.Number, pull: F64, courses: Int =
   }
 }
 
-expect habits(finished_verdicts(Ledger())).is_empty()
+expect habits(recorded_verdicts(Ledger())).is_empty()
 
 test "habits are averaged over the finished banquets, and leave out one that's half played" {
   var book = Ledger()
   for (number, pull) in [(5, 0.0), (6, 1.0), (7, 1.0)] { play(edit book, number, pull) }
   play(edit book, 8, 0.0, courses: 7)
 
-  found = habits(finished_verdicts(book))
+  found = habits(recorded_verdicts(book))
   expect found.map(row => row.kind) == Kind.all.map(kind => kind)
   for row in found {
     expect (row.tries, row.times_keen, row.times_middling) == (3, 1, 2) and row.pull_percent == 67
   }
 }
 
+type Lean = Int where 0 <= it <= 10
+data Played { tenths_to_middle: Lean, is_finished: Bool, is_forgotten: Bool }
+
+test "the habits are as if the forgotten banquets had never been played" (banquets: [Played; 4]) {
+  var book = Ledger(), never_played = Ledger()
+  for i, played in banquets {
+    (pull, courses) = (F64(played.tenths_to_middle) / 10.0, if played.is_finished { 8 } else { 7 })
+    play(edit book, i + 1, pull, courses: courses)
+    if played.is_forgotten {
+      book.forget(i + 1)
+    } else {
+      play(edit never_played, i + 1, pull, courses: courses)
+    }
+  }
+
+  expect habits(recorded_verdicts(book)) == habits(recorded_verdicts(never_played))
+}
+
 test "a guess that overshoots pulls no harder than the middle itself" {
   var book = Ledger()
   play(edit book, 1, 1.4)
-  expect habits(finished_verdicts(book)).all(row => row.pull_percent == 100)
+  expect habits(recorded_verdicts(book)).all(row => row.pull_percent == 100)
 }
 
 test "nor does one that's as far away from the middle" {
   var book = Ledger()
   play(edit book, 1, -1.4)
-  expect habit(:teapot, finished_verdicts(book))?.pull_percent == -100
+  expect habit(:teapot, recorded_verdicts(book))?.pull_percent == -100
 }
 
 // The average is limited too, so only a mix of guesses shows that each one is.
@@ -42,7 +60,7 @@ test "one poor guess doesn't outweigh a careful one" {
   var book = Ledger()
   play(edit book, 1, pull)
   play(edit book, 2, 0.0)
-  expect habit(:teapot, finished_verdicts(book))?.pull_percent == percent
+  expect habit(:teapot, recorded_verdicts(book))?.pull_percent == percent
 }
 
 test "an average is rounded to the nearest point" {

@@ -1,4 +1,5 @@
-// What's saved between visits: where each piece was put. All the rest is worked out from that.
+// What's saved between visits: where each piece was put, and which banquets have been forgotten.
+// All the rest is worked out from that.
 import json { Json }
 import ../geometry/point { Point }
 import ./banquet { Number, course_count }
@@ -11,8 +12,9 @@ pub fn Placement.point(self) -> Point { Point { x: @x, y: @y } }
 
 pub type Placements = List<Placement> where it.size <= course_count
 
-pub type Ledger { pub readonly sittings: Map<Number, Placements> = Map() }
+pub type Ledger { sittings: Map<Number, Placements> = Map(), forgotten: Set<Number> = Set() }
   claim every method { keeps_placements(old self, self) }
+  claim every method { stays_forgotten(old self, self) }
 
 pub Ledger is Json
 
@@ -22,6 +24,12 @@ spec fn keeps_placements(before: Ledger, after: Ledger) -> Bool {
     every i, earlier in before.served(number) {
       i < after.served(number).size and identical(after.served(number)[i], earlier)
     }
+  }
+}
+
+spec fn stays_forgotten(before: Ledger, after: Ledger) -> Bool {
+  every number: Number {
+    not before.is_forgotten(number) or after.is_forgotten(number)
   }
 }
 
@@ -40,6 +48,23 @@ pub fn Ledger.places(self, number: Number) -> List<Point> {
 
 pub fn Ledger.is_finished(self, number: Number) -> Bool { @served(number).size == course_count }
 
+pub fn Ledger.is_forgotten(self, number: Number) -> Bool { @forgotten.has(number) }
+
+// The banquets that the record covers. Only whole ones count, so that every kind of task has been
+// tried equally often.
+pub fn Ledger.recorded(self) -> List<Number> {
+  claim every number: Number {
+    result.has(number) == (@served(number).size == 8 and not @forgotten.has(number))
+  }
+
+  // None counts twice.
+  claim every later in 0..result.size {
+    every earlier in 0..later { result[earlier] != result[later] }
+  }
+
+  @sittings.keys().filter(number => @is_finished(number) and not @is_forgotten(number))
+}
+
 // Only the next course can be served. One that's been served already, perhaps in another tab, keeps
 // its first placement, since its answer has been seen.
 pub fn Ledger.serve(edit self, number: Number, course: Int, placement: Placement) {
@@ -55,9 +80,24 @@ pub fn Ledger.serve(edit self, number: Number, course: Int, placement: Placement
     other == number or identical(@served(other), old @served(other))
   }
 
+  claim identical(@forgotten, old @forgotten)
+
   served = @served(number)
   if course != served.size or course >= course_count { return }
   @sittings[number] = served + [placement]
+}
+
+// Only a finished banquet can be forgotten. Its answers have been seen, so it keeps its placements,
+// and no course of it can be served again.
+pub fn Ledger.forget(edit self, number: Number) {
+  claim @is_forgotten(number) == (old @is_forgotten(number) or old @is_finished(number))
+  claim every other: Number {
+    other == number or @is_forgotten(other) == old @is_forgotten(other)
+  }
+
+  claim identical(@sittings, old @sittings)
+
+  if @is_finished(number) { @forgotten.add(number) }
 }
 
 // The latest banquet up to `start` that hasn't been begun, or `start` if they all have. It looks

@@ -26,3 +26,35 @@ test "a ledger reads back, and one that was tampered with is refused" {
   expect json.try_decode<Ledger>(saved.replace("300", "1e300")) is none
   expect json.try_decode<Ledger>(saved.replace("7", "0")) is none
 }
+
+fn finish(edit ledger: Ledger, number: Number) {
+  for course in 0..8 { ledger.serve(number, course, here) }
+}
+
+test "only a finished banquet can be forgotten" {
+  var ledger = Ledger()
+  for course in 0..7 { ledger.serve(7, course, here) }
+  for number in [7, 8] { ledger.forget(number) }
+  ledger.serve(7, 7, here)
+  finish(edit ledger, 8)
+  expect ledger.recorded() == [7, 8]
+  ledger.forget(7)
+  expect ledger.recorded() == [8]
+}
+
+test "a forgotten banquet can't be played again, and isn't offered as a fresh one" {
+  var ledger = Ledger()
+  finish(edit ledger, 7)
+  ledger.forget(7)
+  before = copy ledger
+  for course in 0..8 { ledger.serve(7, course, there) }
+  expect ledger == before and ledger.recorded().is_empty() and ledger.unopened(7) == 6
+}
+
+test "what's forgotten reads back, and a ledger from before forgetting has nothing forgotten" {
+  courses = List.filled(8, `{"x":300,"y":200.5}`).join(",")
+  var ledger = json.decode<Ledger>(`{"sittings":[[7,[` + courses + "]]]}")
+  expect ledger.recorded() == [7] and ledger.served(7) == List.filled(8, here)
+  ledger.forget(7)
+  expect json.decode<Ledger>(json.encode(ledger)).is_forgotten(7)
+}

@@ -6,7 +6,7 @@ import ./record { Pull }
 
 pub view Progress(practice: Rehearsal, pull: Int?) {
   live averages = practice.averages(saved.rehearsals)
-  live at_banquets = habits.habit(practice.kind, habits.finished_verdicts(saved.book))
+  live at_banquets = habits.habit(practice.kind, habits.recorded_verdicts(saved.book))
 
   <div class="progress">
     <section>
