@@ -67,6 +67,9 @@ html { overflow: auto; background: var(--carpet) }
   box-shadow: 0 14px 40px #0007;
 }
 
+dialog.confirm { background: var(--paper); color: var(--ink) }
+.confirm-buttons .danger { background: var(--wine) }
+
 .brief { display: grid; gap: 0.3rem }
 .brief h1 { font-size: 2rem; font-weight: 400; line-height: 1.1 }
 .instruction { font-size: 1.08rem; line-height: 1.4 }

@@ -2,10 +2,13 @@
 // task she's rehearsing.
 import router
 import site
+import widgets/dialog
 import ./rules/banquet { Number }
 import ./rules/challenge
 import ./rules/figure { Kind }
+import ./rules/ledger
 import ./saved
+import ./screens/forgetting
 import ./screens/invitation { Invitation }
 import ./screens/rehearsing { Rehearsing }
 import ./screens/sitting { Sitting }
@@ -13,8 +16,21 @@ import ./screens/sitting { Sitting }
 // The page works in any folder of a site, since all of its addresses are query strings.
 const config = site.Config { base: "./" }
 
-// The ledger is only written by serving a course, which can't undo an earlier one.
-claim never uses Storage.set except [saved.serve, saved.remember_friend, saved.rehearse]
+// The ledger is only written by serving a course or forgetting a banquet, and neither can undo a
+// placement.
+claim never uses Storage.set except [
+  saved.serve,
+  saved.forget,
+  saved.remember_friend,
+  saved.rehearse,
+]
+
+// Nothing is forgotten until the player has said yes to a question about that very banquet.
+claim before saved.forget(number) {
+  dialog.confirm(title: forgetting.question(number)) returned true
+}
+
+claim never uses ledger.Ledger.forget except [saved.forget]
 
 live requested = router.query("banquet")
 live number = Number.of(@requested?.to_int() else 0)
@@ -43,4 +59,5 @@ view Page() {
   } else {
     <Invitation is_lost={@requested is not none} is_unknown_task={@to_rehearse is not none}/>
   }
+  <dialog.ConfirmDialog/>
 }

@@ -19,6 +19,8 @@ pub fn serve(number: Number, course: Int, piece: Point) {
   @slot.change(it => it.serve(number, course, Placement { x: piece.x, y: piece.y }))
 }
 
+pub fn forget(number: Number) { @slot.change(it => it.forget(number)) }
+
 // On a phone, the usual notice of a failed save would cover the button that goes on.
 live diary_slot = storage.slot("rehearsals", Diary(), shows_notice: false)
 pub live rehearsals = @diary_slot.value

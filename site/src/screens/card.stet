@@ -14,6 +14,7 @@ import ../rules/verdict { Verdict }
 import ../saved
 import ../words
 import ./afresh { RehearsalNotices }
+import ./forgetting { ForgetButton }
 import ./friend { Challenge, Comparison }
 import ./progress { Progress }
 import ./record { Record }
@@ -69,6 +70,7 @@ pub view Card(feast: Banquet, verdicts: List<Verdict>, friend: List<Points>?, on
           "Another banquet"
         </a>
       </footer>
+      <ForgetButton number={feast.number}/>
     </article>
     <Record/>
   </main>

@@ -8,6 +8,7 @@ import ../saved
 import ../words
 import ./afresh { AfreshNotice }
 import ./demonstration { Demonstration }
+import ./forgetting { ForgottenNotice }
 
 fn todays_banquet() -> Number {
   banquet.of_the_day(locale.local_date(Clock.now()) else time.date(Clock.now()))
@@ -41,6 +42,7 @@ pub view Invitation(is_lost: Bool, is_unknown_task: Bool) {
           "The delegates will take offense at the smallest inequality, and you may not measure."
         </p>
         <AfreshNotice/>
+        <ForgottenNotice/>
         if is_unknown_task {
           <p class="alert warning" role="alert">"There's no such course to rehearse."</p>
         }

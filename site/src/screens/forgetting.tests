@@ -1,0 +1,217 @@
+import json
+import test_tabs { BrowserTab, css, open_tab, role, wait }
+import ../playing { opened, perfect, rehearse, rehearsing, serve }
+import ../rules/banquet { Banquet }
+import ../rules/figure { Kind }
+import ../rules/ledger { Ledger, Placement }
+
+with test_tabs
+
+const misses: List<(Int, Kind, Placement)> = [
+  (1, :teapot, Placement { x: 486.0, y: 242.0 }),
+  (1, :runner, Placement { x: 528.5, y: 337.0 }),
+  (2, :teapot, Placement { x: 426.9, y: 405.4 }),
+]
+
+// These banquets are finished, with every piece but those on its answer.
+fn finished(numbers: [Number]) -> Ledger {
+  var book = Ledger()
+  for number in numbers {
+    for i, course in Banquet(number).courses {
+      missed = misses.first_where(miss => miss.0 == number and miss.1 == course.kind)
+      answer = Placement { x: course.layout.answer.x, y: course.layout.answer.y }
+      book.serve(number, i, missed.map(miss => miss.2) else answer)
+    }
+  }
+
+  book
+}
+
+fn at_card(number: Number) -> BrowserTab { opened(finished([1, 2, 3]), "/?banquet={number}") }
+
+// A quicker press would be taken for a double one.
+fn choose(tab: BrowserTab, target: Str) {
+  wait(1s)
+  tab.click(target)
+}
+
+fn forget_this(tab: BrowserTab) {
+  for target in ["Forget this banquet", "Forget it"] { choose(tab, target) }
+}
+
+fn forget(tab: BrowserTab, number: Number) {
+  tab.visit("/?banquet={number}")
+  forget_this(tab)
+}
+
+const teapot = "Equally far from three points"
+const runner = "Parallel lines"
+const asked = "Forget banquet 1? This can't be undone."
+const told = "Banquet 1 is forgotten."
+
+fn is_over(tab: BrowserTab, banquets: Str) -> Bool {
+  tab.texts(css(".record h2")) == ["Your eye, over {banquets}"]
+}
+
+fn row(tab: BrowserTab, relation: Str) -> Text {
+  tab.texts(css("tr", showing: relation))[0].replace("{relation} ", "").replace(" Rehearse", "")
+}
+
+fn rows(tab: BrowserTab) -> List<Text> { tab.texts(css(".record tbody tr:has(a)")) }
+
+test "a forgotten banquet leaves the record, and stays out after a reload" {
+  tab = at_card(1)
+  expect is_over(tab, "3 banquets")
+  expect row(tab, teapot) == "47 1 of 3 0 of 3 20%" and row(tab, runner) == "71 2 of 3 1 of 3 33%"
+  forget_this(tab)
+  expect tab.address() == "/" and tab.is_visible(told) and tab.is_visible("Lay today's banquet")
+  tab.type(css("#number"), "2")
+  choose(tab, "Sit down")
+  for _ in 0..2 {
+    expect tab.texts(css(".total")) == ["739 / 800"] and is_over(tab, "2 banquets")
+    expect row(tab, teapot) == "70 1 of 2 0 of 2 20%" and row(tab, runner) == "100 2 of 2 0 of 2 0%"
+    tab.reload()
+  }
+}
+
+test "forgetting the good banquets leaves the poor one's figures" {
+  tab = at_card(3)
+  forget_this(tab)
+  expect tab.is_visible("Banquet 3 is forgotten.")
+  tab.visit("/?banquet=2")
+  expect row(tab, teapot) == "21 0 of 2 0 of 2 40%" and row(tab, runner) == "57 1 of 2 1 of 2 50%"
+  forget_this(tab)
+  tab.visit("/?banquet=1")
+  expect is_over(tab, "1 banquet") and row(tab, teapot) == "2 0 of 1 0 of 1 Too wild to tell"
+}
+
+test "another card, and the order of its record, are as if the banquet had never been played" {
+  tab = at_card(1)
+  before = rows(tab).map(line => line[..8])
+  forget_this(tab)
+  tab.visit("/?banquet=2")
+  never_played = open_tab("/?banquet=2", browser: "other")
+  never_played.store(:local, "ledger", json.encode(finished([2, 3])))
+  expect tab.screen() == never_played.screen() and rows(tab).map(line => line[..8]) != before
+}
+
+type Refusal = keep | escape | reload | back
+
+test "nothing is forgotten without a yes" {
+  tab = at_card(2)
+  tab.visit("/?banquet=1")
+  before = tab.stored(:local, "ledger")
+  for refusal in Refusal.all {
+    choose(tab, "Forget this banquet")
+    expect tab.is_visible(asked) and tab.is_focused("Keep it")
+    match refusal {
+      :keep => choose(tab, "Keep it")
+      :escape => tab.press("escape")
+      :reload => tab.reload()
+      :back => {
+        tab.back()
+        tab.forward()
+      }
+    }
+
+    expect not tab.is_visible(asked) and tab.stored(:local, "ledger") == before
+    expect tab.texts(css(".total")) == ["615 / 800"] and is_over(tab, "3 banquets")
+  }
+}
+
+test "the invitation tells of it until the player leaves or reloads" {
+  way_out = each(none, some("Lay today's banquet"), some("Rehearse the Cake"))
+  tab = at_card(1)
+  forget_this(tab)
+  wait(10s)
+  expect tab.is_visible(told)
+  if way_out is some(link) {
+    choose(tab, link)
+    tab.back()
+  } else {
+    tab.reload()
+  }
+
+  expect tab.address() == "/" and not tab.is_visible(told)
+}
+
+test "a rehearsal's card follows the record, keeps its own figures, and can't be forgotten" {
+  set_time_limit(2m)
+  card = rehearsing(:teapot, [perfect])
+  card.visit("/?rehearse=teapot&card=1")
+  diary = card.stored(:local, "rehearsals")
+  tab = at_card(1)
+  for number, average in [47, 70, 100] {
+    expect card.is_visible("At banquets you average {average}.")
+    forget(tab, number + 1)
+    expect card.texts(css(".total")) == ["Average 100"]
+      and card.texts(css(".history li")) == ["100"]
+  }
+
+  for _ in 0..2 {
+    expect not card.has_text(css("main"), "At banquets")
+    expect not card.is_visible("Forget this banquet") and card.stored(:local, "rehearsals") == diary
+    card.reload()
+  }
+}
+
+test "a banquet that's under way keeps its place and its friend, and counts once it's finished" {
+  set_time_limit(2m)
+  tab = opened(finished([1, 2, 3]), "/?banquet=4&friend=88-45-100-7-63-92-14-71")
+  for i, course in Banquet(4).courses {
+    if i == 2 {
+      forget(tab, 1)
+      tab.visit("/?banquet=4")
+      expect tab.texts(css(".brief .eyebrow"))[0].starts_with("Course 3 of 8")
+      expect tab.texts(css(".masthead p")) == ["Banquet 4 · 200 points · 480 to beat"]
+    }
+
+    serve(tab, course.layout.answer)
+    choose(tab, if i < 7 { "Next course" } else { "See your card" })
+  }
+
+  expect is_over(tab, "3 banquets") and row(tab, teapot) == "80 2 of 3 0 of 3 13%"
+}
+
+test "a record in another tab follows, even if two tabs are asking at once" {
+  (first, second, third) = (at_card(1), open_tab("/?banquet=2"), open_tab("/?banquet=3"))
+  if each(false, true) {
+    for target in ["Forget this banquet", "Forget it"] {
+      for tab in [first, second] { choose(tab, target) }
+    }
+  } else {
+    for tab in [first, second] { forget_this(tab) }
+  }
+
+  for _ in 0..2 {
+    expect is_over(third, "1 banquet") and rows(third).size == 8
+    expect rows(third).all(line => line.ends_with(" 100 1 of 1 0 of 1 0% Rehearse"))
+    third.reload()
+  }
+}
+
+test "a tab that missed the news neither brings a banquet back nor loses a new one" {
+  tab = at_card(1)
+  var ahead = finished([1, 2, 3, 4])
+  ahead.forget(2)
+  tab.store(:local, "ledger", json.encode(ahead), is_heard: false)
+  forget_this(tab)
+  expect json.decode<Ledger>(tab.stored(:local, "ledger") else "").recorded() == [3, 4]
+}
+
+test "the invitation doesn't say that a banquet is forgotten if the ledger no longer had it" {
+  tab = at_card(1)
+  tab.store(:local, "ledger", json.encode(finished([2])), is_heard: false)
+  forget_this(tab)
+  expect tab.address() == "/" and not tab.is_visible(told)
+}
+
+test "three banquets that were saved before there was forgetting open as they were" {
+  (old_save, rest) = json.encode(finished([1, 2, 3])).cut_text(`,"forgotten"`)
+  tab = open_tab("/")
+  tab.store(:local, "ledger", old_save + "}")
+  tab.visit("/?banquet=1")
+  expect rest is not none and tab.count(role(:alert)) == 0 and is_over(tab, "3 banquets")
+  forget_this(tab)
+  expect tab.is_visible(told)
+}
