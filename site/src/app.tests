@@ -33,7 +33,7 @@ fn tab_to(tab: BrowserTab, target: Str) {
   panic("Tab never reaches {target}")
 }
 
-fn choose(tab: BrowserTab, target: Str) {
+pub fn choose(tab: BrowserTab, target: Str) {
   tab_to(tab, target)
   wait(1s)  // A quicker press would be taken for a double one.
   tab.press("enter")

@@ -11,6 +11,7 @@ import ./rules/score { Points }
 
 live slot = storage.slot("ledger", Ledger())
 pub live book = @slot.value
+pub live is_book_unsaved = @slot.has_failed
 
 // A tab that has placements goes on with them, even if what's in storage can't be read.
 pub live is_starting_afresh = @slot.is_unreadable and @slot.found is none

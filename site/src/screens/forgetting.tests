@@ -1,5 +1,6 @@
 import json
 import test_tabs { BrowserTab, css, open_tab, role, wait }
+import ../app
 import ../playing { opened, perfect, rehearse, rehearsing, serve }
 import ../rules/banquet { Banquet }
 import ../rules/figure { Kind }
@@ -214,4 +215,56 @@ test "three banquets that were saved before there was forgetting open as they we
   expect rest is not none and tab.count(role(:alert)) == 0 and is_over(tab, "3 banquets")
   forget_this(tab)
   expect tab.is_visible(told)
+}
+
+test "with storage full, the invitation says each time that it couldn't be saved" {
+  tab = at_card(1)
+  before = tab.stored(:local, "ledger")
+  tab.set_storage_full(true)
+  for number in 1..=2 {
+    forget_this(tab)
+    expect tab.is_visible("That couldn't be saved, so banquet {number} may be back after a reload.")
+    expect not tab.is_visible("Banquet {number} is forgotten.")
+    if number == 1 { choose(tab, "Dismiss") }
+    tab.type(css("#number"), "{number + 1}")
+    choose(tab, "Sit down")
+  }
+
+  expect is_over(tab, "1 banquet") and tab.stored(:local, "ledger") == before
+  tab.reload()
+  expect is_over(tab, "3 banquets")
+}
+
+fn is_in_view(tab: BrowserTab, target: Str) -> Bool {
+  box = tab.bounding_box(target)
+  0.0 <= box.x <= 390.0 - box.width and 0.0 <= box.y <= 700.0 - box.height
+}
+
+test "on a phone, the question shows with both its buttons, and so does the notice after it" {
+  tab = at_card(1)
+  tab.resize(390, 700)
+  tab.set_storage_full(each(false, true))
+  choose(tab, "Forget this banquet")
+  wait(1s)
+  for target in [css("dialog"), "Keep it", "Forget it"] { expect is_in_view(tab, target) }
+  expect tab.is_visible(asked) and not tab.overflows_horizontally(css("dialog"))
+  expect not tab.overflows_horizontally(css("html"))
+  expect not tab.overflows_horizontally(css(".results"))
+  choose(tab, "Forget it")
+  expect is_in_view(tab, css(".brief .alert"))
+}
+
+test "by keys, Enter twice keeps the banquet, and it takes a Tab to forget it" {
+  tab = at_card(1)
+  tab.resize(390, 700)
+  app.choose(tab, "Forget this banquet")
+  expect tab.is_visible(asked)
+  wait(each(0s, 1s))
+  tab.press("enter")
+  expect not tab.is_visible(asked) and is_over(tab, "3 banquets")
+  expect tab.is_focused("Forget this banquet")
+  for target in ["Forget this banquet", "Forget it"] { app.choose(tab, target) }
+  expect tab.is_focused(css("p", text: told))
+  tab.press("tab")
+  expect tab.is_focused("Lay today's banquet")
 }
