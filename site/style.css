@@ -68,6 +68,7 @@ html { overflow: auto; background: var(--carpet) }
 }
 
 dialog.confirm { background: var(--paper); color: var(--ink) }
+.confirm-buttons :not(.danger) { border: 1px solid #c4b088; background: #fffaf0 }
 .confirm-buttons .danger { background: var(--wine) }
 
 .brief { display: grid; gap: 0.3rem }

@@ -8,6 +8,7 @@ import ./rules/challenge
 import ./rules/figure { Kind }
 import ./rules/ledger
 import ./saved
+import ./screens/card { ForgottenCard }
 import ./screens/forgetting
 import ./screens/invitation { Invitation }
 import ./screens/rehearsing { Rehearsing }
@@ -52,7 +53,9 @@ task remember_challenge {
 
 // Nothing wraps the screens, since only an outermost element hears keys when none has the focus.
 view Page() {
-  if @number is some(number) {
+  if @number is some(number) and saved.book.is_forgotten(number) {
+    <ForgottenCard key={number} number={number}/>
+  } else if @number is some(number) {
     <Sitting key={number} number={number} challenged={@challenged}/>
   } else if @rehearsed is some(kind) {
     <Rehearsing key={kind.name} kind={kind} card={router.query("card")?.to_int()}/>

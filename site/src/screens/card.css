@@ -1,5 +1,6 @@
 .results { display: grid; gap: 1.2rem; align-content: start; width: min(100%, 62rem); margin-inline: auto; padding: 0 0.6rem 2rem }
 article { display: grid; gap: 0.9rem }
+.forgotten { padding-top: 1rem }
 
 header { display: flex; flex-wrap: wrap; gap: 0.3rem 1rem; align-items: end; justify-content: space-between }
 h1 { font-size: clamp(1.6rem, 5vw, 2.2rem); font-weight: 400; line-height: 1.1; outline: none }

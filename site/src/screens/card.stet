@@ -3,7 +3,7 @@ import ../art/findings { FairMark, Legend, MiddleMark }
 import ../art/svg
 import ../art/tableware { Setting }
 import ../geometry/point { Point }
-import ../rules/banquet { Banquet, best_total }
+import ../rules/banquet { Banquet, Number, best_total }
 import ../rules/figure { Kind }
 import ../rules/habits
 import ../rules/layout { Layout }
@@ -66,14 +66,31 @@ pub view Card(feast: Banquet, verdicts: List<Verdict>, friend: List<Points>?, on
           <a class="button ivory" href="?rehearse={kind.word}">{words.rehearse(kind)}</a>
         }
         <Challenge number={feast.number} verdicts={verdicts}/>
-        <a class="button primary" href="?banquet={saved.book.unopened(feast.number)}">
-          "Another banquet"
-        </a>
+        <AnotherBanquet after={feast.number}/>
       </footer>
       <ForgetButton number={feast.number}/>
     </article>
     <Record/>
   </main>
+}
+
+// What's left at the address of a banquet that has been forgotten.
+pub view ForgottenCard(number: Number) {
+  <main class="results forgotten">
+    <article class="menu-card">
+      <h1 tabindex="-1" autofocus>"You've forgotten banquet {number}"</h1>
+      <p>"It isn't in your record. You've seen its answers, so it can't be played again."</p>
+      <footer>
+        <a class="button ivory" href="./">"Back to the invitation"</a>
+        <AnotherBanquet after={number}/>
+      </footer>
+    </article>
+    if not saved.book.recorded().is_empty() { <Record/> }
+  </main>
+}
+
+view AnotherBanquet(after: Number) {
+  <a class="button primary" href="?banquet={saved.book.unopened(after)}">"Another banquet"</a>
 }
 
 // `verdicts` begins with the warm-up's, which the card leaves out.

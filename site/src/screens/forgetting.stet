@@ -16,22 +16,28 @@ task drop_the_notice {
 pub fn question(number: Number) -> Text { "Forget banquet {number}? This can't be undone." }
 
 pub view ForgetButton(number: Number) {
-  action ask() {
-    skip if running
+  var is_asking = false
 
+  // A task stops with its view, so the question goes if another tab forgets this banquet first.
+  task ask {
+    run while @is_asking
+
+    // The parameter could change during the wait.
+    asked_about = number
     is_sure = await dialog.confirm(
-      question(number),
+      question(asked_about),
       accept: "Forget it",
       decline: "Keep it",
       is_destructive: true,
     )
+    @is_asking = false
     if not is_sure { return }
-    saved.forget(number)
+    saved.forget(asked_about)
     router.push("./")
-    @just_forgotten = number
+    @just_forgotten = asked_about
   }
 
-  <button class="link" on.click={ask()}>"Forget this banquet"</button>
+  <button class="link" on.click={@is_asking = true}>"Forget this banquet"</button>
 }
 
 pub view ForgottenNotice() {

@@ -36,6 +36,12 @@ fn choose(tab: BrowserTab, target: Str) {
   tab.click(target)
 }
 
+// Goes from the invitation to a banquet, without loading the page again.
+fn sit_down(tab: BrowserTab, number: Number) {
+  tab.type(css("#number"), "{number}")
+  choose(tab, "Sit down")
+}
+
 fn forget_this(tab: BrowserTab) {
   for target in ["Forget this banquet", "Forget it"] { choose(tab, target) }
 }
@@ -66,8 +72,7 @@ test "a forgotten banquet leaves the record, and stays out after a reload" {
   expect row(tab, teapot) == "47 1 of 3 0 of 3 20%" and row(tab, runner) == "71 2 of 3 1 of 3 33%"
   forget_this(tab)
   expect tab.address() == "/" and tab.is_visible(told) and tab.is_visible("Lay today's banquet")
-  tab.type(css("#number"), "2")
-  choose(tab, "Sit down")
+  sit_down(tab, 2)
   for _ in 0..2 {
     expect tab.texts(css(".total")) == ["739 / 800"] and is_over(tab, "2 banquets")
     expect row(tab, teapot) == "70 1 of 2 0 of 2 20%" and row(tab, runner) == "100 2 of 2 0 of 2 0%"
@@ -99,8 +104,8 @@ test "another card, and the order of its record, are as if the banquet had never
 type Refusal = keep | escape | reload | back
 
 test "nothing is forgotten without a yes" {
-  tab = at_card(2)
-  tab.visit("/?banquet=1")
+  tab = opened(finished([1, 2, 3]), "/")
+  sit_down(tab, 1)
   before = tab.stored(:local, "ledger")
   for refusal in Refusal.all {
     choose(tab, "Forget this banquet")
@@ -226,8 +231,7 @@ test "with storage full, the invitation says each time that it couldn't be saved
     expect tab.is_visible("That couldn't be saved, so banquet {number} may be back after a reload.")
     expect not tab.is_visible("Banquet {number} is forgotten.")
     if number == 1 { choose(tab, "Dismiss") }
-    tab.type(css("#number"), "{number + 1}")
-    choose(tab, "Sit down")
+    sit_down(tab, number + 1)
   }
 
   expect is_over(tab, "1 banquet") and tab.stored(:local, "ledger") == before
@@ -267,4 +271,38 @@ test "by keys, Enter twice keeps the banquet, and it takes a Tab to forget it" {
   expect tab.is_focused(css("p", text: told))
   tab.press("tab")
   expect tab.is_focused("Lay today's banquet")
+}
+
+test "a forgotten banquet has no card and can't be played again, by Back or by a friend's link" {
+  tab = at_card(1)
+  forget_this(tab)
+  if each(true, false) { tab.back() } else { tab.visit("/?banquet=1&friend=1-2-3-4-5-6-7-8") }
+  expect tab.texts(css("h1")) == ["You've forgotten banquet 1"] and is_over(tab, "2 banquets")
+  expect tab.count(css(".total, .tile, .playable")) == 0
+  choose(tab, "Back to the invitation")
+  expect tab.is_visible("Lay today's banquet") and not tab.is_visible(told)
+}
+
+test "another tab at the same card drops its question, and has no record once none is left" {
+  (tab, other) = (at_card(1), open_tab("/?banquet=1"))
+  choose(other, "Forget this banquet")
+  forget_this(tab)
+  expect other.texts(css("h1")) == ["You've forgotten banquet 1"] and not other.is_visible(asked)
+  expect is_over(other, "2 banquets")
+  for number in [2, 3] { forget(tab, number) }
+  expect other.count(css(".record")) == 0
+}
+
+// The tests' clock starts on the day of banquet 60.
+test "a forgotten banquet is never offered, even if it's today's" {
+  tab = opened(finished([59, 60, 61]), "/?banquet=60")
+  forget_this(tab)
+  expect tab.texts(css(".primary")) == ["Lay another banquet"]
+  choose(tab, "Lay another banquet")
+  expect tab.address() == "/?banquet=58"
+  for number in [60, 61] {
+    tab.visit("/?banquet={number}")
+    choose(tab, "Another banquet")
+    expect tab.address() == "/?banquet=58"
+  }
 }

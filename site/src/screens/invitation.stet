@@ -59,9 +59,15 @@ pub view Invitation(is_lost: Bool, is_unknown_task: Bool) {
             "That link's banquet doesn't exist. They run from 1 to {last_number}."
           </p>
         }
-        <a class="button primary onward" href="?banquet={@today}">
-          {welcome(saved.book.served(@today).size)}
-        </a>
+        if saved.book.is_forgotten(@today) {
+          <a class="button primary onward" href="?banquet={saved.book.unopened(@today)}">
+            "Lay another banquet"
+          </a>
+        } else {
+          <a class="button primary onward" href="?banquet={@today}">
+            {welcome(saved.book.served(@today).size)}
+          </a>
+        }
         <ByNumber today={@today}/>
         <Rehearsals/>
       </section>
