@@ -77,8 +77,8 @@ or by Enter. After the verdict, **Put it right** shows the table as it should ha
   answers. Its placements stay in storage, but its address only says that it's forgotten, above the
   record if any banquet is left in that. **Another banquet** passes over it, and if it's today's, the
   invitation offers another.
-- With storage full, the page says that it couldn't be saved. The banquet is then forgotten only in
-  that tab, and is back after a reload.
+- With storage full, the invitation says "That couldn't be saved, so banquet 1 may be back after a
+  reload." instead. The banquet is then forgotten only in that tab, unless a later save succeeds.
 
 ## Rehearsing
 
@@ -160,9 +160,9 @@ the first 200 rehearsals of each task.
   the sum of those scores.
 - Proved: serving a course adds it only if it's the next, and touches no other banquet. No method of
   the ledger changes or loses an earlier placement. The compiler checks that the page only writes to
-  storage through `saved.serve`, `saved.remember_friend` and `saved.rehearse`, and the second is proved
-  never to write under the ledger's keys. So remembering a friend's points can't touch a placement, in
-  any tab.
+  storage through `saved.serve`, `saved.forget`, `saved.remember_friend` and `saved.rehearse`, and the
+  third is proved never to write under the ledger's keys. So remembering a friend's points can't touch
+  a placement, in any tab.
 - Only tested: bringing a placement onto the table, the scale's figures, and saving and reloading,
   which includes that `saved.serve` adds one placement and keeps the rest. So is which friend's
   points are remembered and shown.
@@ -186,6 +186,18 @@ the first 200 rehearsals of each task.
 - Only tested: that each simple middle is the one listed above, and that every piece starts where it
   would be judged astray, both on every table. So are finding the record's verdicts, its averages,
   its order, and all that's drawn.
+
+**Only a banquet that you've confirmed is forgotten, and the record covers all the rest.**
+- Proved: the page only calls `saved.forget` after a yes to the question for that banquet's number.
+  The compiler checks that nothing else tells the ledger to forget.
+- Proved: the ledger forgets a banquet only if it's finished, and then changes no placement and no
+  other banquet. Serving a course forgets nothing, and no method of the ledger brings a banquet back.
+- Proved: the banquets that are picked out for the record are exactly the finished ones that aren't
+  forgotten, each of them once, and there are eight verdicts for each.
+- Only tested: that those verdicts are theirs, by comparing the figures with a ledger in which the
+  forgotten banquets were never played. So are the question's words and buttons, that `saved.forget`
+  saves just that change and leaves rehearsals and friends' points alone, and the notices. So are
+  reloads, other tabs, full storage, older saves, a phone and the keys.
 
 **A rehearsal's tables are new, and teach no trick.**
 - Checked on every deal: the table leaves exactly the floor that was asked for, and a rehearsal's
@@ -232,10 +244,12 @@ All of it is in site/src.
 | rules/ | dealing, measuring, judging, drafting, the ledger and the diary, with no vars or views |
 | courses/ | a file for each task, which proposes a table and constructs its answer |
 | art/ | the SVG drawings |
-| screens/ | the invitation, placing, the reveal and the cards, for banquets and rehearsals |
+| screens/ | the invitation, placing, the reveal, the cards and forgetting |
 
-The page uses Stet's look, and extra/data_table for the record. It leaves out widgets/shortcuts,
-since its only keys steer a piece and there are no commands to list. It leaves out widgets/toasts,
-since a challenge's text has to stay in view for someone whose browser won't copy it. A rehearsal's
-history is a list of ten figures drawn as columns, with nothing to sort, so it isn't a data table. A
-rehearsal has its own notice of a failed save, since on a phone Stet's covers the button that goes on.
+The page uses Stet's look, extra/data_table for the record, and widgets/dialog to ask before
+forgetting. It leaves out widgets/shortcuts, since its only keys steer a piece and there are no
+commands to list. It leaves out widgets/toasts, since a challenge's text has to stay in view for
+someone whose browser won't copy it, and "Banquet 1 is forgotten." belongs to the invitation. A
+rehearsal's history is a list of ten figures drawn as columns, with nothing to sort, so it isn't a data
+table. A rehearsal has its own notice of a failed save, since on a phone Stet's covers the button that
+goes on. Forgetting has one too, since Stet's doesn't come back once it has been dismissed.

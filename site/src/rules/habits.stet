@@ -17,6 +17,8 @@ pub data Habit {
 }
 
 pub fn recorded_verdicts(book: Ledger) -> List<Verdict> {
+  claim result.size == 8 * book.recorded().size
+
   book.recorded().flat_map(number => Banquet(number).verdicts(book.places(number)))
 }
 
