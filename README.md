@@ -116,9 +116,17 @@ banquet, the record or a friend's points.
 
 ## The rules, and how they're kept
 
-A proof says nothing of a call that panics or never ends. That every banquet can be dealt and judged
-is only tested, on all 9999 of them. What's tested below on "every table" is tested on those, and on
-the first 200 rehearsals of each task.
+The proofs are about what the game works out, and the games that a tab holds in memory. All the rules
+below share three gaps:
+- **Saving is only tested,** and so are reloads, other tabs, older saves, and full or damaged storage.
+  There's a known bug: if one tab fails to save and another then saves, the first stops saving and
+  stops following the others until it's reloaded. REVIEWS.md has the steps.
+- **What's on the screen is only tested,** including that it's the table and the figures that the
+  proved code worked out.
+- **A proof says nothing of a call that crashes or never ends.** That every banquet can be dealt and
+  judged is only tested, on all 9999 of them.
+
+A test on "every table" covers all 9999 banquets, and the first 200 rehearsals of each task.
 
 **Every task has one answer on the table, and nearly degenerate layouts are rejected.**
 - Checked on every deal, by `Layout.is_sound`:
@@ -129,43 +137,41 @@ the first 200 rehearsals of each task.
   - The piece can reach the simple middle, which is at least 50 cm from the answer.
   - The guests are level at the answer. At 10 cm from it, two differ by at least 3 cm, 0.3° or 0.3%,
     both ways along a track, or in each of 24 directions.
-- Proved: the check passes exactly the layouts that meet those limits, which rules/fitness.stet
-  states, and every puzzle meets them. A difference of that size always draws a complaint.
-- Proved for the teapot: in every puzzle, the answer is equally far from the three guests' chairs, to
-  a millimeter. Any other point in the room that's equally far is within a millimeter of it each way.
-  The formula only gives up on chairs that span under 500 cm². These proofs need the chairs to be in a
-  10 m square that holds the room, which is checked on every call.
-- Only tested: the geometry that the limits are stated in, apart from distance. That's areas, angles,
-  directions, depth from an edge, the nearest allowed place and the guests' measurements.
+- Proved: the check passes exactly the layouts that meet those limits, and no other layout is dealt.
+  A difference of 3 cm, 0.3° or 0.3% always draws a complaint. rules/fitness.stet states the limits.
+- Proved for the teapot: the answer is equally far from the three chairs, to a millimeter. Any other
+  such point in the room is within a millimeter of it each way. The formula only gives up on chairs
+  whose triangle is under 500 cm². It needs them to be in a 10 m square that holds the room, which is
+  checked on every call.
+- Only tested: the formulas that the check measures with, apart from distance. Those are for areas,
+  angles, directions, depth from an edge, the nearest allowed place and the guests' measurements.
 - Only tested: that the other seven tasks have no second answer. Every table of every banquet is
   tried at 41 stops along its track, or at 120 places round its answer. Every construction, worked out
   from crossing circles and lines, has to end on the answer, and nobody may object to a piece there.
 
 **The guest who complains is the one the measurements disadvantage most.**
-- Proved: no guest's measurement is worse than the complainer's, none is better than that of the
-  rival she names, and the gap is the difference between their rounded figures. Somebody complains
-  exactly when those figures differ. In an exact tie the first guest speaks, and the first rival is
-  named. There's one measurement for each guest, and it's worked out from her own interest and the
-  piece that's scored. Only the complainer's mood is furious, and no delegate has two seats at a table
-  for up to six.
-- Only tested: which interest each guest is given, the formula that measures it, whether more or less
-  is better in each task, and that the page gives the words and the face to the right guest. These are
-  compared with separate schoolbook formulas, and with figures that were worked out outside the
-  program. All that's measured has to be on the table, with the piece at places all round its rim.
+- Proved: somebody complains exactly when the guests' rounded figures differ. Nobody measures worse
+  than she does, or better than the rival she names, and the gap is the difference between their two
+  figures. In an exact tie the first guest speaks, and the first rival is named.
+- Proved: each guest has one measurement, of her own concern (her reach or her slice, say), taken from
+  the piece that's scored. Only the complainer is furious, and nobody has two seats at a table for up
+  to six.
+- Only tested: which concern each guest is given, the formula that measures it, and whether more or
+  less is better. These are compared with separate schoolbook formulas, and with figures that were
+  worked out outside the program. All that's measured has to be on the table, with the piece at places
+  all round its rim.
 
 **A round has each kind of task exactly once, so totals are comparable.**
 - Proved: every banquet has eight courses, one of each kind. Each course is judged by its own
   placement, and its miss is the piece's distance from the answer, to the nearest centimeter. Every
   miss is scored on one scale from 0 to 100, where a smaller one never scores less, and the total is
   the sum of those scores.
-- Proved: serving a course adds it only if it's the next, and touches no other banquet. No method of
-  the ledger changes or loses an earlier placement. The compiler checks that the page only writes to
-  storage through `saved.serve`, `saved.forget`, `saved.remember_friend` and `saved.rehearse`, and the
-  third is proved never to write under the ledger's keys. So remembering a friend's points can't touch
-  a placement, in any tab.
-- Only tested: bringing a placement onto the table, the scale's figures, and saving and reloading,
-  which includes that `saved.serve` adds one placement and keeps the rest. So is which friend's
-  points are remembered and shown.
+- Proved: the *ledger*, which holds your banquets, takes a course only if it's the next, and touches no
+  other banquet. It never changes or drops an earlier placement.
+- Proved: the page only writes to storage to serve a course, forget a banquet, rehearse, or remember a
+  friend's points. The last of those never writes over the ledger.
+- Only tested: bringing a placement onto the table, the scale's figures, and that serving a course
+  saves one placement and keeps the rest. So is which friend's points are remembered and shown.
 
 **A banquet's number keeps its tables,** since links and saved games hold only that number.
 - Only tested: the order, tables, seats, answers and middles of all 9999 banquets have to match
@@ -178,49 +184,50 @@ the first 200 rehearsals of each task.
 - Proved: a piece is seen truly, close or taken for the middle exactly as "Playing" says, by its own
   distances in whole centimeters. One that's taken for the middle is nearer to it than to the answer
   before rounding too. One that's right on the middle is always caught, and earns at most 20 points.
-  Picking out the tasks for each of the card's two lists finds exactly those that were judged that
-  way, and a row of the record counts exactly the matching verdicts that it's given.
-- Proved: a try is wild exactly as "Playing" says. Picking out the tries for the pull drops just the
-  wild ones, and never one that's taken for the middle. A row has no pull exactly when all of its
-  tries are wild.
-- Only tested: that each simple middle is the one listed above, and that every piece starts where it
-  would be judged astray, both on every table. So are finding the record's verdicts, its averages,
-  its order, and all that's drawn.
+- Proved: each of the card's two lists has exactly the tasks that were judged that way. A row of the
+  record counts those two labels correctly, among the verdicts that it's given.
+- Proved: a try is wild exactly as "Playing" says, and one that's taken for the middle never is. A row
+  has no pull exactly when all of its tries are wild.
+- Only tested: the pull's figure, including that wild tries have no part in it, and the record's
+  averages and order.
+- Only tested, on every table: that each simple middle is the one listed above, and that every piece
+  starts where it would be judged astray.
 
 **Only a banquet that you've confirmed is forgotten, and the record covers all the rest.**
-- Proved: the page only calls `saved.forget` after a yes to the question for that banquet's number.
-  The compiler checks that nothing else tells the ledger to forget.
+- Proved: forgetting only begins after a yes to the question for that banquet's number.
 - Proved: the ledger forgets a banquet only if it's finished, and then changes no placement and no
-  other banquet. Serving a course forgets nothing, and no method of the ledger brings a banquet back.
-- Proved: the banquets that are picked out for the record are exactly the finished ones that aren't
-  forgotten, each of them once, and there are eight verdicts for each.
-- Only tested: that those verdicts are theirs, by comparing the figures with a ledger in which the
-  forgotten banquets were never played. So are the question's words and buttons, that `saved.forget`
-  saves just that change and leaves rehearsals and friends' points alone, and the notices. So are
-  reloads, other tabs, full storage, older saves, a phone and the keys.
+  other banquet. Serving a course forgets nothing, and the ledger never brings a banquet back.
+- Proved: the banquets that are chosen for the record are exactly the finished ones that aren't
+  forgotten, each of them once. There are eight times as many verdicts as banquets.
+- Only tested: that the record's figures come from those banquets, by comparing them with a game in
+  which the forgotten ones were never played.
+- Only tested: that the banquet you confirmed is the one that's saved as forgotten, and that rehearsals
+  and friends' points are left alone. So are the question's words and buttons, a phone and the keys.
+- A rollback undoes it: if the site goes back to a build that can't forget, and you serve a course
+  there, your forgotten banquets return to the record.
 
 **A rehearsal's tables are new, and teach no trick.**
-- Checked on every deal: the table leaves exactly the floor that was asked for, and a rehearsal's
-  piece starts at least 40 cm from the answer and 50 cm from the middle, where it would be astray.
+- Checked on every deal: the table is of the size that's kept for rehearsing that task. The piece
+  starts at least 40 cm from the answer and 50 cm from the middle, where it would be astray.
 - Proved from those checks: no rehearsal's table is a banquet's, or another task's, and each is as
   sound as a banquet's. No two tables in a task's series have the same corners.
-- Only tested: that the demonstration has the banquets' size of table, and that a longer series begins
-  with the same tables. The first 200 rehearsals of each task have fingerprints, which are checked as
-  the banquets' are, since a saved rehearsal holds only its placements.
-- Only tested: the answer is past the middle on 40 to 60% of tables, in every run of 200 among a
-  sliding task's first 600 rehearsals.
+- Only tested: that the demonstration has the banquets' size of table, and that earlier rehearsals keep
+  their tables as more are dealt. The first 200 rehearsals of each task have fingerprints, which are
+  checked as the banquets' are, since a saved rehearsal holds only its placements.
+- Only tested: from where the piece starts, the answer is past the middle on 40 to 60% of tables, in
+  every run of 200 among a sliding task's first 600 rehearsals.
+- One trick remains, which the owner allows: the Border's answer lies toward the side with more corners.
 
 **Rehearsing changes no banquet, and a table that counts gives nothing away.**
-- Proved: serving a table adds it only if it's the next, and touches no other task. No method of the
-  diary, which holds the rehearsals, changes or loses a placement. An address opens the first
-  unfinished rehearsal, unless it has the number of a finished one.
-- Proved: a piece has a verdict before it's served only on a warm-up, a banquet's course is never one,
-  and picking out the verdicts that count drops just the warm-up's.
+- Proved: the *diary*, which holds your rehearsals, takes a table only if it's the next, and touches no
+  other task. It never changes or drops a placement. It opens the first unfinished rehearsal, unless
+  it's given the number of a finished one.
+- Proved: only a warm-up offers a preview of its verdict, and a banquet's course is never a warm-up.
+  The verdicts that count are all of a rehearsal's but the warm-up's.
 - Proved, given a task's averages: the last ten are listed, and a new best is exactly as "Rehearsing"
   says. So is the course that a banquet's card offers, given its verdicts.
-- Only tested: that a rehearsal writes only under its own key, and leaves the ledger, the record and a
-  friend's points as they were. So are the averages and the pull, two tabs, reloads, damaged and full
-  storage, and that the page draws no measurement without such a verdict.
+- Only tested: that a rehearsal leaves your banquets, the record and a friend's points as they were.
+  So are its averages and pull, and that a table with no preview shows no measurement until it's served.
 
 **What's shown can be seen.**
 - Only tested: that each task's verdict fits, in seven upright windows, that lines keep off the words,
