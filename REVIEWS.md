@@ -49,3 +49,47 @@ is saved, along with the one that failed.
   simple middle on 87% of 2000 tables. In rehearsals it's 52%.
 - "Banquet 3 is forgotten." is still there after going to another page and pressing Back, if Chromium
   has kept the page in memory. It's harmless.
+
+## 2027-01-09, at 4b9c847
+
+The code is as it was for the review above, so its bug stands. I left full and damaged storage alone,
+and looked at the drawings, long use and the browser's habits, all in Chromium.
+- **Drawings:** 1200 verdicts at 390 by 700 with a friend's points, a whole banquet in each of 22
+  windows, each task's rehearsal card, dark mode and forced colors.
+- **Long use:** a task's 999th rehearsal, whose card opens in a quarter of a second, and 5600 turns of
+  the demonstration, with no growth in memory. I dealt all 9999 banquets and each task's first 1000
+  rehearsals, and looked for tricks and repeats. Every construction ends on its answer.
+- **The browser:** a frozen tab, a page kept in memory for Back, pinch zoom, turning the phone during a
+  drag, a pen, five locales with their own calendars or digits, and folders with odd names.
+- **Random play:** 3600 steps in two tabs, with Back, Forward, reloads and forgetting. After each, both
+  screens agreed with what was saved, and no placement was lost.
+
+### Bug: a Runner rehearsal's card draws four of its five runners wrongly
+
+**Input.** In a new browser, open `?rehearse=runner`, and lay all six runners on their answers. Look at
+the card. The third rehearsal's card is the plainer case.
+
+**Right answer.** Each sketch shows its runner from one edge of its table to the other, as it was laid,
+and as its verdict shows it when the sketch is pressed.
+
+**What it did.** Only Table 1 is right. On the first card, Table 3's runner stops some 80 cm short at
+both ends, and those of Tables 2 and 4 stick out over the floor. On the third card, those of Tables 3,
+4 and 5 stick out by over a meter. Every Runner rehearsal is open to it, and a banquet's card isn't.
+It's only the picture: the white hem, the three marks and the points are right.
+
+### For the owner to decide
+
+- **The Sugar has a trick in rehearsals too.** From the simple middle, the answer lies toward the longer
+  part of the rail on 83% of 6000 tables, and on 86% at banquets. README.md says that one trick remains,
+  the Border's.
+- **On a phone that's on its side, the objection is out of sight.** At 844 by 340 and 667 by 330, it's
+  under "Next course" or below the window at all eight courses, and the button looks like the card's
+  end. README.md only promises an upright phone.
+- **Nothing lists your banquets.** To forget an old one, or to finish yesterday's, you have to remember
+  its number. The record doesn't say which banquets it covers.
+- **Back can bring an older challenge back.** Open one link for banquet 7 and then a second, and go Back
+  through the first. The first friend's points are the ones remembered from then on.
+- **Enter can skip a verdict.** If it's pressed for "Skip to the verdict" a tenth of a second after the
+  drawing has ended, it goes on to the next table. A warm-up's verdict can't be seen again.
+- **A tap within 90 cm of the piece doesn't move it,** though a tap further off does, and so does a
+  click. Only a drag makes a small correction on a phone.
