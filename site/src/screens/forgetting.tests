@@ -28,21 +28,21 @@ fn finished(numbers: [Number]) -> Ledger {
   book
 }
 
-fn at_card(number: Number) -> BrowserTab { opened(finished([1, 2, 3]), "/?banquet={number}") }
+pub fn at_card(number: Number) -> BrowserTab { opened(finished([1, 2, 3]), "/?banquet={number}") }
 
 // A quicker press would be taken for a double one.
-fn choose(tab: BrowserTab, target: Str) {
+pub fn choose(tab: BrowserTab, target: Str) {
   wait(1s)
   tab.click(target)
 }
 
 // Goes from the invitation to a banquet, without loading the page again.
-fn sit_down(tab: BrowserTab, number: Number) {
+pub fn sit_down(tab: BrowserTab, number: Number) {
   tab.type(css("#number"), "{number}")
   choose(tab, "Sit down")
 }
 
-fn forget_this(tab: BrowserTab) {
+pub fn forget_this(tab: BrowserTab) {
   for target in ["Forget this banquet", "Forget it"] { choose(tab, target) }
 }
 
@@ -56,7 +56,7 @@ const runner = "Parallel lines"
 const asked = "Forget banquet 1? This can't be undone."
 const told = "Banquet 1 is forgotten."
 
-fn is_over(tab: BrowserTab, banquets: Str) -> Bool {
+pub fn is_over(tab: BrowserTab, banquets: Str) -> Bool {
   tab.texts(css(".record h2")) == ["Your eye, over {banquets}"]
 }
 
