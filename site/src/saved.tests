@@ -1,8 +1,11 @@
 // Several tabs, some of whose saves fail.
+import json
+import random
 import test_tabs { BrowserTab, css, open_tab }
-import ./playing { layouts_of, moves }
+import ./playing { layouts_of, moves, position, resumed }
 import ./rules/banquet { Banquet }
 import ./screens/forgetting { at_card, choose, forget_this, is_over, sit_down }
+import ./words
 
 with test_tabs
 
@@ -13,6 +16,11 @@ fn answer(number: Number, course: Int) -> Point { Banquet(number).courses[course
 fn serve_and_go_on(tab: BrowserTab, place: Point) {
   playing.serve(tab, place)
   choose(tab, css(".onward"))
+}
+
+fn serve_by_keys(tab: BrowserTab) {
+  for key in ["right", "enter"] { tab.press(key) }
+  for target in ["Skip to the verdict", css(".onward")] { choose(tab, target) }
 }
 
 fn is_laying(tab: BrowserTab, name: Str) -> Bool {
@@ -83,4 +91,110 @@ test "a tab that couldn't save a rehearsal saves it later, along with another ta
   expect is_laying(first, "Table 2 of 5") and not first.is_visible(rehearsal_warning)
   for tab in [first, second] { tab.reload() }
   expect is_laying(first, "Table 2 of 5") and is_laying(second, "Table 1 of 5")
+}
+
+// Banquet 1 begins with one course to go, so that it's soon finished and forgotten.
+table Game    | banquet: Number? | task: Kind? {
+  old_banquet | 1                | none
+  new_banquet | 2                | none
+  cake        | none             | :cake
+  sugar       | none             | :sugar
+}
+
+// Something that a player did. At a banquet, the ninth thing is to forget it.
+data Deed { game: Game, index: Int, place: Point }
+
+fn deeds_at(deeds: [Deed], game: Game) -> List<Deed> { deeds.filter(deed => deed.game == game) }
+
+// The earlier deeds stand.
+fn together(earlier: [Deed], later: [Deed]) -> List<Deed> {
+  earlier + later.filter(deed => deed.index >= deeds_at(earlier, deed.game).size)
+}
+
+fn stored_places(tab: BrowserTab, game: Game) -> List<Point> {
+  if game.task is some(kind) {
+    text = tab.stored(:local, "rehearsals") else return []
+    return json.decode<Diary>(text).served(kind).map(placement => placement.point())
+  }
+
+  number = game.banquet else panic("it's one or the other")
+  kept = json.decode<Ledger>(tab.stored(:local, "ledger") else "")
+  if kept.is_forgotten(number) { kept.places(number) + [Point {}] } else { kept.places(number) }
+}
+
+// Goes from the invitation to a game, does what comes next there, and returns. It never reloads.
+fn play(tab: BrowserTab, game: Game, index: Int, key: Str) -> Deed? {
+  if game.task is some(kind) {
+    choose(tab, words.rehearse(kind))
+    expect is_laying(tab, if index % 6 == 0 { "Warm-up" } else { "Table {index % 6} of 5" })
+  } else if game.banquet is some(number) {
+    sit_down(tab, number)
+    if index == 9 {
+      expect tab.texts(css("h1")) == ["You've forgotten banquet {number}"]
+      choose(tab, "Back to the invitation")
+      return none
+    }
+
+    if index == 8 {
+      forget_this(tab)
+      return Deed { game, index, place: Point {} }
+    }
+
+    expect is_laying(tab, "Course {index + 1} of 8")
+  }
+
+  tab.press(key)
+  place = position(tab, ".piece")
+  tab.press("enter")
+  choose(tab, "A Table Without a Head")
+  Deed { game, index, place }
+}
+
+test "whichever saves fail, each tab goes on from all that's saved, and none of that is lost" {
+  set_time_limit(2m)
+  var rng = random.new(each(0..20))
+  tabs = [resumed(7, address: "/"), open_tab("/")]
+  for tab in tabs { tab.set_frame_rate(1) }
+  var kept = List.filled_by(7, i => Deed { game: :old_banquet, index: i, place: moves[i] })
+  var unsaved = List.filled(2, List<Deed>())
+  for _ in 0..16 {
+    (who, game, is_full) = (rng.below(2), Game.all[rng.below(Game.all.size)], rng.below(2) == 0)
+    tab = tabs[who]
+    if rng.below(8) == 0 {
+      tab.reload()
+      unsaved[who] = []
+    }
+
+    tab.set_storage_full(is_full)
+    index = deeds_at(together(kept, unsaved[who]), game).size
+    deed = play(tab, game, index, ["left", "right"][who]) else continue
+    unsaved[who].push(deed)
+
+    // Banquets are saved together, and so are rehearsals.
+    if not is_full {
+      is_banquet = game.task is none
+      kept = together(kept, unsaved[who].filter(it => (it.game.task is none) == is_banquet))
+      unsaved[who].retain(it => (it.game.task is none) != is_banquet)
+    }
+
+    for checked in Game.all {
+      (found, wanted) = (stored_places(tab, checked), deeds_at(kept, checked))
+      expect found.size == wanted.size
+      for i, place in found { expect place.distance(wanted[i].place) < 0.1 }
+    }
+  }
+}
+
+test "nor does it matter if the tab missed the news, or if making room emptied or damaged storage" {
+  news = each(some(json.encode(forgetting.finished([2]))), some("garbage"), none)
+  tab = resumed(1)
+  tab.set_storage_full(true)
+  serve_by_keys(tab)
+  tab.set_storage_full(false)
+  tab.store(:local, "ledger", news, is_heard: each(true, false))
+  serve_by_keys(tab)
+  kept = json.decode<Ledger>(tab.stored(:local, "ledger") else "")
+  expect kept.served(1).size == 3 and kept.places(1)[0] == moves[0]
+  expect kept.is_finished(2) == (news is some(text) and text != "garbage")
+  expect (tab.stored(:local, "ledger.unread") == "garbage") == (news == "garbage")
 }

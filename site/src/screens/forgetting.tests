@@ -15,7 +15,7 @@ const misses: List<(Int, Kind, Placement)> = [
 ]
 
 // These banquets are finished, with every piece but those on its answer.
-fn finished(numbers: [Number]) -> Ledger {
+pub fn finished(numbers: [Number]) -> Ledger {
   var book = Ledger()
   for number in numbers {
     for i, course in Banquet(number).courses {
