@@ -59,6 +59,11 @@ or by Enter. After the verdict, **Put it right** shows the table as it should ha
   course, and a finished banquet shows its card. The record under the card covers the finished banquets
   that you haven't forgotten. A piece that hasn't been served isn't saved, and a browser that's killed
   can lose its last minute.
+- A tab whose save has failed keeps what it couldn't save until it's reloaded, and still follows the
+  other tabs. Once there's room, its next course or forgetting saves all that the tabs have served or
+  forgotten, and its next rehearsal table does the same for rehearsals. If two tabs served the same
+  course or table, the placement that was saved first stands, and takes the other's place on screen.
+- A tab that was left open from an older release doesn't save if that would erase what a newer one saved.
 - While the saved games can't be read, the invitation and the banquet say so, and you start afresh.
   The notice goes once you serve a course, and the old text is then set aside under "ledger.unread".
   A tab that had already read the games goes on with them, and shows no notice.
@@ -119,8 +124,6 @@ banquet, the record or a friend's points.
 The proofs are about what the game works out, and the games that a tab holds in memory. All the rules
 below share three gaps:
 - **Saving is only tested,** and so are reloads, other tabs, older saves, and full or damaged storage.
-  There's a known bug: if one tab fails to save and another then saves, the first stops saving and
-  stops following the others until it's reloaded. REVIEWS.md has the steps.
 - **What's on the screen is only tested,** including that it's the table and the figures that the
   proved code worked out.
 - **A proof says nothing of a call that crashes or never ends.** That every banquet can be dealt and
@@ -172,6 +175,15 @@ A test on "every table" covers all 9999 banquets, and the first 200 rehearsals o
   friend's points. The last of those never writes over the ledger.
 - Only tested: bringing a placement onto the table, the scale's figures, and that serving a course
   saves one placement and keeps the rest. So is which friend's points are remembered and shown.
+
+**A failed save never harms what's saved, and is made good once there's room.**
+- Proved: joining a tab's ledger or diary to the saved one keeps every saved placement as it is, and
+  adds exactly those of the tab's that come after them. A banquet is then forgotten exactly if either
+  had forgotten it.
+- Only tested: that this is what a tab shows and saves. Two tabs play at random while storage fills and
+  empties, and after each turn, storage is compared with a plain list of what they've done.
+- The browser has no lock on storage, so if two tabs save within a few milliseconds, one's change can
+  be lost.
 
 **A banquet's number keeps its tables,** since links and saved games hold only that number.
 - Only tested: the order, tables, seats, answers and middles of all 9999 banquets have to match

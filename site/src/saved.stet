@@ -10,25 +10,55 @@ import ./rules/ledger { Ledger, Placement }
 import ./rules/score { Points }
 
 live slot = storage.slot("ledger", Ledger())
-pub live book = @slot.value
+
+// Once a slot's save has failed, it keeps its own value, and won't change another tab's. This one
+// never saves, so it always has what's in storage.
+live stored = storage.slot("ledger", Ledger())
+
+pub live book = if @slot.has_failed { @stored.value.joined(@slot.value) } else { @slot.value }
 pub live is_book_unsaved = @slot.has_failed
 
 // A tab that has placements goes on with them, even if what's in storage can't be read.
 pub live is_starting_afresh = @slot.is_unreadable and @slot.found is none
 
+// This comes before each change. `set` still refuses to erase what a newer release has saved.
+fn catch_up_book() {
+  if not @slot.has_failed { return }
+  @stored.read_again()
+  @slot.set(@book)
+}
+
 pub fn serve(number: Number, course: Int, piece: Point) {
+  catch_up_book()
   @slot.change(it => it.serve(number, course, Placement { x: piece.x, y: piece.y }))
 }
 
-pub fn forget(number: Number) { @slot.change(it => it.forget(number)) }
+pub fn forget(number: Number) {
+  catch_up_book()
+  @slot.change(it => it.forget(number))
+}
 
 // On a phone, the usual notice of a failed save would cover the button that goes on.
 live diary_slot = storage.slot("rehearsals", Diary(), shows_notice: false)
-pub live rehearsals = @diary_slot.value
+live stored_diary = storage.slot("rehearsals", Diary())
+
+pub live rehearsals = if @diary_slot.has_failed {
+  @stored_diary.value.joined(@diary_slot.value)
+} else {
+  @diary_slot.value
+}
+
 pub live is_rehearsing_afresh = @diary_slot.is_unreadable and @diary_slot.found is none
 pub live is_rehearsal_unsaved = @diary_slot.has_failed
 
+fn catch_up_diary() {
+  if not @diary_slot.has_failed { return }
+  @stored_diary.read_again()
+  @diary_slot.set(@rehearsals)
+}
+
 pub fn rehearse(kind: Kind, number: Ordinal, table: Int, piece: Point) {
+  catch_up_diary()
   @diary_slot.change(it => it.serve(kind, number, table, Placement { x: piece.x, y: piece.y }))
 }
 

@@ -65,3 +65,16 @@ pub fn Diary.serve(edit self, kind: Kind, number: Ordinal, table: Int, placement
   if number != @current(kind) or table != served.size % table_count { return }
   @tasks[kind] = served + [placement]
 }
+
+// This diary, which is the saved one, with all that a tab couldn't save.
+pub fn Diary.joined(self, unsaved: Diary) -> Diary {
+  claim every kind: Kind {
+    ledger.is_continued(@served(kind), unsaved.served(kind), result.served(kind))
+  }
+
+  claim keeps_placements(self, result)
+
+  var tasks = @tasks
+  for kind, served in unsaved.tasks { tasks[kind] = ledger.continued(@served(kind), served) }
+  Diary { tasks }
+}

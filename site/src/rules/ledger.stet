@@ -12,6 +12,20 @@ pub fn Placement.point(self) -> Point { Point { x: @x, y: @y } }
 
 pub type Placements = List<Placement> where it.size <= course_count
 
+// What two tabs served at one series of tables. Where both served, the saved placement stands.
+pub fn continued(saved: [Placement], unsaved: [Placement]) -> List<Placement> {
+  claim is_continued(saved, unsaved, result)
+
+  if unsaved.size > saved.size { saved + unsaved[saved.size..] } else { saved }
+}
+
+pub spec fn is_continued(saved: [Placement], unsaved: [Placement], both: [Placement]) -> Bool {
+  both.size == max(saved.size, unsaved.size)
+    and every i, placement in both {
+      identical(placement, if i < saved.size { saved[i] } else { unsaved[i] })
+    }
+}
+
 pub type Ledger { sittings: Map<Number, Placements> = Map(), forgotten: Set<Number> = Set() }
   claim every method { keeps_placements(old self, self) }
   claim every method { stays_forgotten(old self, self) }
@@ -98,6 +112,24 @@ pub fn Ledger.forget(edit self, number: Number) {
   claim identical(@sittings, old @sittings)
 
   if @is_finished(number) { @forgotten.add(number) }
+}
+
+// This ledger, which is the saved one, with all that a tab couldn't save.
+pub fn Ledger.joined(self, unsaved: Ledger) -> Ledger {
+  claim every number: Number {
+    is_continued(@served(number), unsaved.served(number), result.served(number))
+  }
+
+  claim every number: Number {
+    result.is_forgotten(number) == (@is_forgotten(number) or unsaved.is_forgotten(number))
+  }
+
+  claim keeps_placements(self, result) and stays_forgotten(self, result)
+
+  var sittings = @sittings, forgotten = @forgotten
+  for number, served in unsaved.sittings { sittings[number] = continued(@served(number), served) }
+  for number in unsaved.forgotten { forgotten.add(number) }
+  Ledger { sittings, forgotten }
 }
 
 // The latest banquet up to `start` that hasn't been begun, or `start` if they all have. It looks
