@@ -182,6 +182,7 @@ A test on "every table" covers all 9999 banquets, and the first 200 rehearsals o
   had forgotten it.
 - Only tested: that this is what a tab shows and saves. Two tabs play at random while storage fills and
   empties, and after each turn, storage is compared with a plain list of what they've done.
+- Only tested, by a script in site/test: that a tab from an older release leaves a newer one's save alone.
 - The browser has no lock on storage, so if two tabs save within a few milliseconds, one's change can
   be lost.
 
