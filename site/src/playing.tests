@@ -100,3 +100,21 @@ pub fn serve(tab: BrowserTab, place: Point) {
   tab.press("enter")
   tab.click("Skip to the verdict")
 }
+
+// Names a part of the verdict that's out of the window, or that another part covers.
+pub fn obscured(tab: BrowserTab, width: Int, height: Int) -> Text? {
+  parts = [
+    ".stage > svg", ".points, .unscored", ".score .sight", "blockquote", "figcaption", ".onward",
+  ]
+  boxes = parts.map(part => tab.bounding_box(css(part)))
+  for i, box in boxes {
+    is_across = box.x >= 0.0 and box.x + box.width <= F64(width)
+    is_down = box.y >= 0.0 and box.y + box.height <= F64(height)
+    if not (is_across and is_down) { return "{parts[i]} is out of view" }
+    if boxes[..i].find_where(other => other.overlaps(box)) is some(under) {
+      return "{parts[i]} covers {parts[under]}"
+    }
+  }
+
+  none
+}

@@ -1,14 +1,15 @@
 // Several tabs, some of whose saves fail.
 import json
 import random
-import test_tabs { BrowserTab, css, open_tab }
-import ./playing { layouts_of, moves, position, resumed }
+import test_tabs { BrowserTab, css, open_tab, role }
+import ./playing { layouts_of, moves, obscured, position, resumed }
 import ./rules/banquet { Banquet }
 import ./screens/forgetting { at_card, choose, forget_this, is_over, sit_down }
 import ./words
 
 with test_tabs
 
+const banquet_warning = "This device couldn't save your banquet."
 const rehearsal_warning = "This device couldn't save your rehearsal."
 
 fn answer(number: Number, course: Int) -> Point { Banquet(number).courses[course].layout.answer }
@@ -91,6 +92,48 @@ test "a tab that couldn't save a rehearsal saves it later, along with another ta
   expect is_laying(first, "Table 2 of 5") and not first.is_visible(rehearsal_warning)
   for tab in [first, second] { tab.reload() }
   expect is_laying(first, "Table 2 of 5") and is_laying(second, "Table 1 of 5")
+}
+
+test "with storage full, every later course and the card say so, and nothing has to be dismissed" {
+  set_time_limit(2m)
+  tab = open_tab("/?banquet=1")
+  tab.resize(390, 700)
+  tab.set_storage_full(true)
+  for course in 0..8 {
+    expect tab.texts(role(:alert)) == (if course == 0 { [] } else { [banquet_warning] })
+    playing.serve(tab, answer(1, course))
+    expect obscured(tab, 390, 700) is none and not tab.is_visible("Dismiss")
+    choose(tab, css(".onward"))
+  }
+
+  expect tab.texts(css(".total")) == ["800 / 800"] and tab.texts(role(:alert)) == [banquet_warning]
+  expect forgetting.is_in_view(tab, role(:alert))
+}
+
+test "the warning goes once the save succeeds" {
+  set_time_limit(2m)
+  tab = open_tab("/?banquet=1")
+  tab.resize(390, 700)
+  tab.set_storage_full(true)
+  for course in 0..2 { serve_and_go_on(tab, answer(1, course)) }
+  expect tab.is_visible(banquet_warning) and forgetting.is_in_view(tab, role(:alert))
+  tab.set_storage_full(false)
+  serve_and_go_on(tab, answer(1, 2))
+  for _ in 0..2 {
+    expect is_laying(tab, "Course 4 of 8") and has_points(tab, 300) and tab.count(role(:alert)) == 0
+    tab.reload()
+  }
+}
+
+test "a forgetting that couldn't be saved has its own sentence, and covers nothing" {
+  tab = at_card(1)
+  tab.resize(390, 700)
+  tab.set_storage_full(true)
+  forget_this(tab)
+  expect tab.is_visible("That couldn't be saved, so banquet 1 may be back after a reload.")
+  expect tab.count(role(:alert)) == 0 and forgetting.is_in_view(tab, "Lay today's banquet")
+  choose(tab, "Lay today's banquet")
+  expect is_laying(tab, "Course 1 of 8") and tab.count(role(:alert)) == 0
 }
 
 // Banquet 1 begins with one course to go, so that it's soon finished and forgotten.

@@ -239,7 +239,7 @@ test "with storage full, the invitation says each time that it couldn't be saved
   expect is_over(tab, "3 banquets")
 }
 
-fn is_in_view(tab: BrowserTab, target: Str) -> Bool {
+pub fn is_in_view(tab: BrowserTab, target: Str) -> Bool {
   box = tab.bounding_box(target)
   0.0 <= box.x <= 390.0 - box.width and 0.0 <= box.y <= 700.0 - box.height
 }

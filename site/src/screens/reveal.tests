@@ -1,7 +1,7 @@
 import test_tabs { BoundingBox, BrowserTab, becomes_true, css, wait }
 import ../geometry/point { Point }
 import ../geometry/segment { Segment }
-import ../playing { at_course, is_at, moves, perfect, put, rehearsing, resumed, serve }
+import ../playing { at_course, is_at, moves, obscured, perfect, put, rehearsing, resumed, serve }
 import ../rules/figure { Kind }
 import ../rules/room
 
@@ -205,24 +205,6 @@ test "the ruled lines cross at the fair spot, and a tape in the walrus's color r
 test "the runner's hem goes from its pin to where it was left" {
   hem = drawn_line(verdict_of(0), ".hem")
   expect hem.from == Point { x: 202.0, y: 421.0 } and hem.to.distance(moves[0]) < 0.1
-}
-
-// Names a part of the verdict that's out of the window, or that another part covers.
-fn obscured(tab: BrowserTab, width: Int, height: Int) -> Text? {
-  parts = [
-    ".stage > svg", ".points, .unscored", ".score .sight", "blockquote", "figcaption", ".onward",
-  ]
-  boxes = parts.map(part => tab.bounding_box(css(part)))
-  for i, box in boxes {
-    is_across = box.x >= 0.0 and box.x + box.width <= F64(width)
-    is_down = box.y >= 0.0 and box.y + box.height <= F64(height)
-    if not (is_across and is_down) { return "{parts[i]} is out of view" }
-    if boxes[..i].find_where(other => other.overlaps(box)) is some(under) {
-      return "{parts[i]} covers {parts[under]}"
-    }
-  }
-
-  none
 }
 
 test "a phone shows all of the verdict on banquet 9's cake" {
