@@ -144,6 +144,9 @@ table Game    | banquet: Number? | task: Kind? {
   sugar       | none             | :sugar
 }
 
+// Banquets are saved together, and so are rehearsals.
+fn Game.is_saved_with(self, other: Game) -> Bool { (@task is none) == (other.task is none) }
+
 // Something that a player did. At a banquet, the ninth thing is to forget it.
 data Deed { game: Game, index: Int, place: Point }
 
@@ -165,8 +168,18 @@ fn stored_places(tab: BrowserTab, game: Game) -> List<Point> {
   if kept.is_forgotten(number) { kept.places(number) + [Point {}] } else { kept.places(number) }
 }
 
-// Goes from the invitation to a game, does what comes next there, and returns. It never reloads.
-fn play(tab: BrowserTab, game: Game, index: Int, key: Str) -> Deed? {
+// What a game's screens should warn of, in a tab that has done these things without saving them.
+fn warnings(game: Game, kept: [Deed], unsaved: [Deed]) -> List<Text> {
+  lost = together(kept, unsaved)[kept.size..].filter(deed => deed.game.is_saved_with(game))
+  if game.task is not none {
+    return if lost.is_empty() { [] } else { [rehearsal_warning] }
+  }
+
+  if lost.any(deed => deed.index < 8) { [banquet_warning] } else { [] }
+}
+
+// Goes from the invitation to a game without reloading, and does what comes next there.
+fn play(tab: BrowserTab, game: Game, index: Int, key: Str, alerts: [Text]) -> Deed? {
   if game.task is some(kind) {
     choose(tab, words.rehearse(kind))
     expect is_laying(tab, if index % 6 == 0 { "Warm-up" } else { "Table {index % 6} of 5" })
@@ -179,6 +192,7 @@ fn play(tab: BrowserTab, game: Game, index: Int, key: Str) -> Deed? {
     }
 
     if index == 8 {
+      expect tab.texts(role(:alert)) == alerts
       forget_this(tab)
       return Deed { game, index, place: Point {} }
     }
@@ -186,14 +200,14 @@ fn play(tab: BrowserTab, game: Game, index: Int, key: Str) -> Deed? {
     expect is_laying(tab, "Course {index + 1} of 8")
   }
 
+  expect tab.texts(role(:alert)) == alerts
   tab.press(key)
   place = position(tab, ".piece")
   tab.press("enter")
-  choose(tab, "A Table Without a Head")
   Deed { game, index, place }
 }
 
-test "whichever saves fail, each tab goes on from all that's saved, and none of that is lost" {
+test "whichever saves fail, nothing that's saved is lost, and a tab says just when something isn't" {
   set_time_limit(2m)
   var rng = random.new(each(0..20))
   tabs = [resumed(7, address: "/"), open_tab("/")]
@@ -210,14 +224,21 @@ test "whichever saves fail, each tab goes on from all that's saved, and none of 
 
     tab.set_storage_full(is_full)
     index = deeds_at(together(kept, unsaved[who]), game).size
-    deed = play(tab, game, index, ["left", "right"][who]) else continue
+    alerts = warnings(game, kept, unsaved[who])
+    deed = play(tab, game, index, ["left", "right"][who], alerts) else continue
     unsaved[who].push(deed)
-
-    // Banquets are saved together, and so are rehearsals.
     if not is_full {
-      is_banquet = game.task is none
-      kept = together(kept, unsaved[who].filter(it => (it.game.task is none) == is_banquet))
-      unsaved[who].retain(it => (it.game.task is none) != is_banquet)
+      kept = together(kept, unsaved[who].filter(it => it.game.is_saved_with(game)))
+      unsaved[who].retain(it => not it.game.is_saved_with(game))
+    }
+
+    // She's told at once, since she may never come to another course.
+    if game.banquet is some(number) and index == 8 {
+      expect tab.has_text(role(:status), "couldn't be saved, so banquet {number}") == is_full
+      expect tab.count(role(:alert)) == 0
+    } else {
+      expect tab.texts(role(:alert)) == warnings(game, kept, unsaved[who])
+      choose(tab, "A Table Without a Head")
     }
 
     for checked in Game.all {
