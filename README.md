@@ -59,6 +59,9 @@ or by Enter. After the verdict, **Put it right** shows the table as it should ha
   course, and a finished banquet shows its card. The record under the card covers the finished banquets
   that you haven't forgotten. A piece that hasn't been served isn't saved, and a browser that's killed
   can lose its last minute.
+- For as long as a course of any banquet is unsaved, each course and each banquet's card says "This
+  device couldn't save your banquet." So does a verdict, since you might leave from there. The warning
+  covers nothing, and has nothing to dismiss. A forgetting that's unsaved doesn't bring it up.
 - A tab whose save has failed keeps what it couldn't save until it's reloaded, and still follows the
   other tabs. Once there's room, its next course or forgetting saves all that the tabs have served or
   forgotten, and its next rehearsal table does the same for rehearsals. If two tabs served the same
@@ -114,7 +117,8 @@ banquet, the record or a friend's points.
   last ten rehearsals, ending with this one. It says "A new best." if this average, as shown, beats
   every earlier one, including those that are no longer listed. A first rehearsal doesn't say it.
 - A table is served once, and another tab that was at it moves on, as at a banquet. With storage full,
-  rehearsals go on until the page is reloaded, and say "This device couldn't save your rehearsal."
+  rehearsals go on until the page is reloaded. For as long as a table is unsaved, each table, verdict and
+  card says "This device couldn't save your rehearsal."
 - While the saved rehearsals can't be read, a rehearsal says so, and you start afresh. The notice goes
   once you serve a table, and the old text is then set aside under "rehearsals.unread". A tab that had
   already read them goes on with them. Unreadable rehearsals don't affect banquets, nor the reverse.
@@ -182,6 +186,8 @@ A test on "every table" covers all 9999 banquets, and the first 200 rehearsals o
   had forgotten it.
 - Only tested: that this is what a tab shows and saves. Two tabs play at random while storage fills and
   empties, and after each turn, storage is compared with a plain list of what they've done.
+- Only tested, in the same play: that the page warns exactly while a course or a table is unsaved, and
+  tells of each forgetting that is.
 - Only tested, by a script in site/test: that a tab from an older release leaves a newer one's save alone.
 - The browser has no lock on storage, so if two tabs save within a few milliseconds, one's change can
   be lost.
@@ -271,5 +277,5 @@ forgetting. It leaves out widgets/shortcuts, since its only keys steer a piece a
 commands to list. It leaves out widgets/toasts, since a challenge's text has to stay in view for
 someone whose browser won't copy it, and "Banquet 1 is forgotten." belongs to the invitation. A
 rehearsal's history is a list of ten figures drawn as columns, with nothing to sort, so it isn't a data
-table. A rehearsal has its own notice of a failed save, since on a phone Stet's covers the button that
-goes on. Forgetting has one too, since Stet's doesn't come back once it has been dismissed.
+table. The page has its own notices of a failed save, since on a phone Stet's covers the button that
+goes on, and it doesn't come back once it has been dismissed.

@@ -103,9 +103,10 @@ pub fn serve(tab: BrowserTab, place: Point) {
 
 // Names a part of the verdict that's out of the window, or that another part covers.
 pub fn obscured(tab: BrowserTab, width: Int, height: Int) -> Text? {
-  parts = [
+  var parts: List<Text> = [
     ".stage > svg", ".points, .unscored", ".score .sight", "blockquote", "figcaption", ".onward",
   ]
+  if tab.count(css(".alert")) > 0 { parts.push(".alert") }
   boxes = parts.map(part => tab.bounding_box(css(part)))
   for i, box in boxes {
     is_across = box.x >= 0.0 and box.x + box.width <= F64(width)

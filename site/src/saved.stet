@@ -9,14 +9,19 @@ import ./rules/figure { Kind }
 import ./rules/ledger { Ledger, Placement }
 import ./rules/score { Points }
 
-live slot = storage.slot("ledger", Ledger())
+// The screens tell of a failed save, since on a phone the usual notice would cover their button.
+live slot = storage.slot("ledger", Ledger(), shows_notice: false)
 
 // Once a slot's save has failed, it keeps its own value, and won't change another tab's. This one
 // never saves, so it always has what's in storage.
 live stored = storage.slot("ledger", Ledger())
 
 pub live book = if @slot.has_failed { @stored.value.joined(@slot.value) } else { @slot.value }
-pub live is_book_unsaved = @slot.has_failed
+pub live is_course_unsaved = @slot.has_failed and @book.is_ahead_of(@stored.value)
+
+pub fn is_forgetting_unsaved(number: Number) -> Bool {
+  @slot.has_failed and not @stored.value.is_forgotten(number)
+}
 
 // A tab that has placements goes on with them, even if what's in storage can't be read.
 pub live is_starting_afresh = @slot.is_unreadable and @slot.found is none
@@ -38,7 +43,6 @@ pub fn forget(number: Number) {
   @slot.change(it => it.forget(number))
 }
 
-// On a phone, the usual notice of a failed save would cover the button that goes on.
 live diary_slot = storage.slot("rehearsals", Diary(), shows_notice: false)
 live stored_diary = storage.slot("rehearsals", Diary())
 
@@ -49,7 +53,7 @@ pub live rehearsals = if @diary_slot.has_failed {
 }
 
 pub live is_rehearsing_afresh = @diary_slot.is_unreadable and @diary_slot.found is none
-pub live is_rehearsal_unsaved = @diary_slot.has_failed
+pub live is_rehearsal_unsaved = @diary_slot.has_failed and @rehearsals != @stored_diary.value
 
 fn catch_up_diary() {
   if not @diary_slot.has_failed { return }

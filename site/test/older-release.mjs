@@ -96,7 +96,7 @@ try {
 
     for (let table = 0; table < 2; table++) await older.serve()
     assert.equal(await older.run(`localStorage.${key}`), saved)
-    await older.until(`/couldn't (be )?save/.test(document.body.innerText)`)
+    await older.until(`document.body.innerText.includes("This device couldn't save your")`)
   }
 } finally {
   send("Browser.close")

@@ -20,10 +20,9 @@ pub fn continued(saved: [Placement], unsaved: [Placement]) -> List<Placement> {
 }
 
 pub spec fn is_continued(saved: [Placement], unsaved: [Placement], both: [Placement]) -> Bool {
-  both.size == max(saved.size, unsaved.size)
-    and every i, placement in both {
-      identical(placement, if i < saved.size { saved[i] } else { unsaved[i] })
-    }
+  both.size == max(saved.size, unsaved.size) and every i, placement in both {
+    identical(placement, if i < saved.size { saved[i] } else { unsaved[i] })
+  }
 }
 
 pub type Ledger { sittings: Map<Number, Placements> = Map(), forgotten: Set<Number> = Set() }
@@ -130,6 +129,13 @@ pub fn Ledger.joined(self, unsaved: Ledger) -> Ledger {
   for number, served in unsaved.sittings { sittings[number] = continued(@served(number), served) }
   for number in unsaved.forgotten { forgotten.add(number) }
   Ledger { sittings, forgotten }
+}
+
+// Whether this has a course that the saved ledger lacks.
+pub fn Ledger.is_ahead_of(self, saved: Ledger) -> Bool {
+  claim result == any number: Number { @served(number).size > saved.served(number).size }
+
+  @sittings.any((number, served) => served.size > saved.served(number).size)
 }
 
 // The latest banquet up to `start` that hasn't been begun, or `start` if they all have. It looks

@@ -1,18 +1,26 @@
+// What the page says when saved games can't be read, or a game can't be saved.
 import ../saved
 
 pub view AfreshNotice() {
-  if saved.is_starting_afresh { <Notice lost="banquets"/> }
+  if saved.is_starting_afresh { <Afresh lost="banquets"/> }
+}
+
+pub view BanquetNotices() {
+  <AfreshNotice/>
+  if saved.is_course_unsaved { <Unsaved game="banquet"/> }
 }
 
 pub view RehearsalNotices() {
-  if saved.is_rehearsing_afresh { <Notice lost="rehearsals"/> }
-  if saved.is_rehearsal_unsaved {
-    <p class="alert warning" role="alert">"This device couldn't save your rehearsal."</p>
-  }
+  if saved.is_rehearsing_afresh { <Afresh lost="rehearsals"/> }
+  if saved.is_rehearsal_unsaved { <Unsaved game="rehearsal"/> }
 }
 
-view Notice(lost: Str) {
+view Afresh(lost: Str) {
   <p class="alert warning" role="alert">
     "Your saved {lost} couldn't be read, so you're starting afresh."
   </p>
+}
+
+view Unsaved(game: Str) {
+  <p class="alert warning" role="alert">"This device couldn't save your {game}."</p>
 }

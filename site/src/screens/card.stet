@@ -13,7 +13,7 @@ import ../rules/score { Points }
 import ../rules/verdict { Verdict }
 import ../saved
 import ../words
-import ./afresh { RehearsalNotices }
+import ./afresh { BanquetNotices, RehearsalNotices }
 import ./forgetting { ForgetButton }
 import ./friend { Challenge, Comparison }
 import ./progress { Progress }
@@ -31,6 +31,7 @@ pub view Card(feast: Banquet, verdicts: List<Verdict>, friend: List<Points>?, on
         </div>
         <p class="total"><b>"{@total}"</b>" / {best_total}"</p>
       </header>
+      <BanquetNotices/>
       <Comparison total={@total} friend={friend}/>
       <div class="findings">
         <Finding

@@ -43,8 +43,7 @@ pub view ForgetButton(number: Number) {
 pub view ForgottenNotice() {
   if @just_forgotten is some(number) and saved.book.is_forgotten(number) {
     <p class="alert" role="status" tabindex="-1" autofocus>
-      // Stet's own notice of a failed save doesn't come back once it has been dismissed.
-      if saved.is_book_unsaved {
+      if saved.is_forgetting_unsaved(number) {
         "That couldn't be saved, so banquet {number} may be back after a reload."
       } else {
         "Banquet {number} is forgotten."

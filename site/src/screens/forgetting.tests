@@ -230,7 +230,6 @@ test "with storage full, the invitation says each time that it couldn't be saved
     forget_this(tab)
     expect tab.is_visible("That couldn't be saved, so banquet {number} may be back after a reload.")
     expect not tab.is_visible("Banquet {number} is forgotten.")
-    if number == 1 { choose(tab, "Dismiss") }
     sit_down(tab, number + 1)
   }
 

@@ -68,7 +68,9 @@ view Tables(kind: Kind, number: Ordinal) {
       onward={if @next < table_count { "Next table" } else { "See your card" }}
       on.verdict={@withheld = none}
       on.done={@reviewing = none}
-    />
+    >
+      <RehearsalNotices/>
+    </Reveal>
   } else if @next < table_count {
     <Placing key={@next} course={Course.rehearsed(@practice, @next)} on.serve={serve(@next, value)}>
       <RehearsalNotices/>

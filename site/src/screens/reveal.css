@@ -22,9 +22,11 @@
 @media (max-width: 860px) and (orientation: portrait) {
   .course { row-gap: 0.2rem }
   .stage > svg { max-height: calc(100dvh - 24rem) }
+  .course:has(:global(.alert)) .stage > svg { max-height: calc(100dvh - 26.5rem) }
   .key { position: static }
-  .course :global(.brief) { display: flex; flex-direction: row-reverse; gap: 0.8rem; align-items: center; justify-content: space-between; padding-block: 0.3rem }
-  .course :global(.brief h1) { flex: none; font-size: 1.25rem }
+  .course :global(.brief) { grid-template-columns: auto 1fr; gap: 0.3rem 0.8rem; align-items: center; padding-block: 0.3rem }
+  .course :global(.brief h1) { grid-area: 1 / 1; font-size: 1.25rem }
+  .course :global(.brief .alert) { grid-column: span 2 }
   .course :global(.brief .eyebrow) { line-height: 1.2; text-align: right }
   .instruction { display: none }
   .notes { gap: 0.5rem; padding-top: 0.5rem }

@@ -13,7 +13,15 @@ import ../words
 import ./course { Course, Heading }
 import ./report { Figures, Objection, Score }
 
-pub view Reveal(course: Course, judged: Verdict, onward: Str, on.verdict, on.done) {
+// `children` go under the instruction.
+pub view Reveal(
+  course: Course,
+  judged: Verdict,
+  onward: Str,
+  children: view(),
+  on.verdict,
+  on.done,
+) {
   live layout = course.puzzle.layout
   live wording = words.about(course.puzzle.kind)
   live construction = course.puzzle.construction()
@@ -73,7 +81,10 @@ pub view Reveal(course: Course, judged: Verdict, onward: Str, on.verdict, on.don
       <div class="key" class.waiting={@is_drawing}><Legend/></div>
     </div>
     <div class="menu-card">
-      <Heading course={course}><p class="instruction">{@wording.instruction}</p></Heading>
+      <Heading course={course}>
+        <p class="instruction">{@wording.instruction}</p>
+        children()
+      </Heading>
       if @is_drawing {
         <section class="notes">
           <Stages construction={@construction} current={@timeline.stage(@time)}/>

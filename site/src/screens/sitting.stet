@@ -3,7 +3,7 @@ import ../geometry/point { Point }
 import ../rules/banquet { Banquet, Number, course_count }
 import ../rules/score { Points }
 import ../saved
-import ./afresh { AfreshNotice }
+import ./afresh { BanquetNotices }
 import ./card { Card }
 import ./course { Course }
 import ./masthead { Masthead }
@@ -43,10 +43,12 @@ pub view Sitting(number: Number, challenged: List<Points>?) {
       onward={if @next < course_count { "Next course" } else { "See your card" }}
       on.verdict={@withheld = none}
       on.done={@reviewing = none}
-    />
+    >
+      <BanquetNotices/>
+    </Reveal>
   } else if @next < course_count {
     <Placing key={@next} course={Course(@feast, @next)} on.serve={serve(@next, value)}>
-      <AfreshNotice/>
+      <BanquetNotices/>
     </Placing>
   } else {
     <Card feast={@feast} verdicts={@verdicts} friend={@friend} on.review={@reviewing = value}/>
