@@ -2,6 +2,7 @@
 import json
 import test_tabs { BrowserTab, css, open_blank_tab, wait }
 import ./geometry/point { Point }
+import ./geometry/segment { Segment }
 import ./rules/banquet { Banquet, Number }
 import ./rules/diary { Diary }
 import ./rules/figure { Kind }
@@ -24,6 +25,14 @@ pub fn position(tab: BrowserTab, selector: Str) -> Point {
 
 pub fn is_at(tab: BrowserTab, selector: Str, x: F64, y: F64) -> Bool {
   position(tab, selector).distance(Point { x, y }) < 1.0
+}
+
+// Reads back a path of the form "M X Y L X Y".
+pub fn drawn_line(tab: BrowserTab, selector: Str) -> Segment {
+  numbers =
+    (tab.attribute(css(selector), "d") else "").words().list().filter_map(word => word.to_float())
+  [x1, y1, x2, y2] = numbers else panic("that isn't a line")
+  Segment { from: Point { x: x1, y: y1 }, to: Point { x: x2, y: y2 } }
 }
 
 // A way to play banquet 1. What the page should say about each was worked out separately, from the

@@ -1,5 +1,5 @@
 import test_tabs { BrowserTab, css }
-import ../playing { is_at, opened, resumed }
+import ../playing { drawn_line, is_at, layouts_of, opened, perfect, rehearsing, resumed }
 import ../rules/banquet { Number }
 import ../rules/habits
 import ../rules/ledger { Ledger, Placement }
@@ -69,6 +69,29 @@ test "in every sketch the piece is on top, and both marks show round it, even if
     for mark in [".fair", ".middle"] {
       expect tab.bounding_box(css(".tiles li:nth-child({i + 1}) {mark}")).width >= piece.width + 3.0
     }
+  }
+}
+
+fn sketch(index: Int) -> Text { ".tiles li:nth-child({index + 1}) .tile > svg" }
+
+// The selector for what an element's attribute, such as "url(#room)", refers to.
+fn referred_to(tab: BrowserTab, selector: Str, attribute: Str) -> Text {
+  url = tab.attribute(css(selector), attribute) else panic("it has no {attribute}")
+  "[id='{url.replace("url(#", "").replace(")", "")}']"
+}
+
+test "on three Runner rehearsals' cards, each runner goes from edge to edge of its own table" {
+  number = each(1..=3)
+  tab = rehearsing(:runner, List.filled(3, perfect))
+  tab.visit("/?rehearse=runner&card={number}")
+  expect tab.texts(css(".total")) == ["Average 100"]
+  for i, layout in layouts_of(:runner, number)[1..] {
+    // The runner is drawn too long, and then cut to the first shape on the page that has this id.
+    clip = referred_to(tab, "{sketch(i)} g:has(> .runner)", "clip-path")
+    expect tab.count(css(clip)) == 1
+    expect tab.attribute(css("{clip} path"), "d") == svg.outline(layout.table.corners)
+    runner = drawn_line(tab, "{sketch(i)} .runner")
+    for end in [runner.from, runner.to] { expect layout.table.clearance(end) < -28.0 }
   }
 }
 

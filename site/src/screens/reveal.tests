@@ -1,7 +1,6 @@
 import test_tabs { BoundingBox, BrowserTab, becomes_true, css, wait }
 import ../geometry/point { Point }
-import ../geometry/segment { Segment }
-import ../playing { at_course, is_at, moves, obscured, perfect, put, rehearsing, resumed, serve }
+import ../playing { at_course, drawn_line, is_at, moves, obscured, perfect, put, rehearsing, resumed, serve }
 import ../rules/figure { Kind }
 import ../rules/room
 
@@ -181,14 +180,6 @@ test "someone who prefers less motion gets the finished drawing at once" {
   put(tab, moves[1])
   tab.click("Pour the tea")
   expect tab.is_visible("Next course") and tab.count(css(".stroke")) == 7
-}
-
-// Reads back a path of the form "M X Y L X Y".
-fn drawn_line(tab: BrowserTab, selector: Str) -> Segment {
-  numbers =
-    (tab.attribute(css(selector), "d") else "").words().list().filter_map(word => word.to_float())
-  [x1, y1, x2, y2] = numbers else panic("that isn't a line")
-  Segment { from: Point { x: x1, y: y1 }, to: Point { x: x2, y: y2 } }
 }
 
 test "the ruled lines cross at the fair spot, and a tape in the walrus's color runs to his chair" {
