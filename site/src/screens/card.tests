@@ -95,6 +95,35 @@ test "on three Runner rehearsals' cards, each runner goes from edge to edge of i
   }
 }
 
+// The attributes by which one part of an SVG can take its look from another.
+const references = ["clip-path", "mask", "filter", "fill", "stroke", "marker-start", "marker-end"]
+
+fn expect_own_sketches(tab: BrowserTab, layouts: [Layout]) {
+  expect tab.count(css(".tile")) == layouts.size
+  for i, layout in layouts {
+    expect tab.attribute(css("{sketch(i)} .wood"), "d") == svg.outline(layout.table.corners)
+    expect is_at(tab, "{sketch(i)} .piece", layout.answer.x, layout.answer.y)
+    for attribute in references {
+      referrer = "{sketch(i)} [{attribute}^='url(']"
+      if tab.count(css(referrer)) == 0 { continue }
+      part = referred_to(tab, referrer, attribute)
+      expect tab.count(css(part)) == 1 and tab.count(css("{sketch(i)} {part}")) == 1
+    }
+  }
+}
+
+test "every sketch of every task has its own table and piece, and takes nothing from another" {
+  set_time_limit(2m)
+  kind = Kind.all[each(0..Kind.all.size)]
+  tab = rehearsing(kind, [perfect])
+  tab.visit("/?rehearse={kind.word}&card=1")
+  expect_own_sketches(tab, layouts_of(kind, 1)[1..])
+}
+
+test "so does every sketch on a banquet's card" {
+  expect_own_sketches(card_of(8, 0.0), Banquet(8).courses.map(course => course.layout))
+}
+
 // What banquet 1's card offers, with these pieces moved and all the others on their answers.
 fn offer_after(moved: [(Kind, F64, F64)]) -> BrowserTab {
   var book = Ledger()
