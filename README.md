@@ -51,7 +51,7 @@ or by Enter. After the verdict, **Put it right** shows the table as it should ha
 - A guest's bare wood runs from the cloth to the closest part of her edge, which may be its end.
 - Construction lines never cross the masthead or the legend. Each share, of an area or an angle, is
   filled with its guest's color. In the card's sketches, a blue dot on top of the two marks shows
-  where you put the piece.
+  where you put the piece. Each sketch shows its own table and piece, whatever else is on the page.
 - On an upright phone of 390 by 700 or larger, a verdict shows the table with its guests, the points,
   the label, the whole objection and the button that goes on, all at once. To make room, the table
   may shrink, and the instruction goes once the piece is served. The rest may need scrolling.
@@ -253,6 +253,7 @@ A test on "every table" covers all 9999 banquets, and the first 200 rehearsals o
   that shares keep their colors, and that a sketch shows its three places. Those tests go by boxes and
   style sheets, and read no pixels. The phone's layout leaves about 40 pixels for wider fonts.
 - Only tested: that each task's verdict fits in a rehearsal too, at 390 by 700.
+- Only tested: that each sketch on a card has its own table and piece, and refers to no part of another.
 - Only tested: the notice about saves that can't be read, and that an older save still opens.
 
 **The whole game can be played by keyboard.**

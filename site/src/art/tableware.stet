@@ -111,10 +111,14 @@ view Ribbon(from: Point, to: Point) {
 
 // The runner lies on the side of its hem that's away from the guests.
 view Runner(hem: Segment, table: Polygon) {
+  // Ids are shared by the whole page, and a card has several runners. A style takes a number, but
+  // not a UUID.
+  var id = Random.below(1 << 52)
+
   live long = hem.trimmed(-300.0)
 
-  <clipPath id="tabletop"><path d={svg.outline(table.corners)}/></clipPath>
-  <g clip-path="url(#tabletop)">
+  <clipPath id="tabletop-{@id}"><path d={svg.outline(table.corners)}/></clipPath>
+  <g clip-path="url(#tabletop-{@id})">
     <path class="runner" d={svg.along(@long.moved(hem.inward() * 28.0))}/>
     <path class="lace" d={svg.along(@long.moved(hem.inward() * 46.0))}/>
   </g>
