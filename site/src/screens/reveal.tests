@@ -1,6 +1,8 @@
 import test_tabs { BoundingBox, BrowserTab, becomes_true, css, wait }
 import ../geometry/point { Point }
-import ../playing { at_course, drawn_line, is_at, moves, obscured, perfect, put, rehearsing, resumed, serve }
+import ../playing {
+  at_course, drawn_line, is_at, moves, obscured, perfect, put, rehearsing, resumed, serve,
+}
 import ../rules/figure { Kind }
 import ../rules/room
 
@@ -208,6 +210,19 @@ test "a phone shows all of the verdict on banquet 9's cake" {
     "Marshal Badger",
   ]
   expect tab.is_visible("Next course") and obscured(tab, 390, 700) is none
+}
+
+test "a phone on its side shows all of the verdict on banquet 1's tea" {
+  (width, height) = each((844, 340), (667, 330))
+  tab = resumed(0)
+  tab.resize(width, height)
+  serve(tab, moves[0])
+  wait(1s)
+  tab.click("Next course")
+  serve(tab, moves[1])
+  expect tab.texts(css(".points")) == ["14 / 100"]
+  expect tab.texts(css(".sight")) == ["Taken for the middle"] and tab.count(css(".guest")) == 3
+  expect tab.is_visible("Next course") and obscured(tab, width, height) is none
 }
 
 // The least phone, two larger ones, and the squarest windows on each side of a change of layout.
