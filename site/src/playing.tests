@@ -117,6 +117,10 @@ pub fn obscured(tab: BrowserTab, width: Int, height: Int) -> Text? {
   ]
   if tab.count(css(".alert")) > 0 { parts.push(".alert") }
   boxes = parts.map(part => tab.bounding_box(css(part)))
+  for guest in tab.bounding_boxes(css(".guest")) {
+    if guest.y < 0.0 or guest.y + guest.height > F64(height) { return "a guest is out of view" }
+  }
+
   for i, box in boxes {
     is_across = box.x >= 0.0 and box.x + box.width <= F64(width)
     is_down = box.y >= 0.0 and box.y + box.height <= F64(height)

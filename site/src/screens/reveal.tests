@@ -230,21 +230,32 @@ const upright: List<(Int, Int)> = [
   (390, 700), (430, 740), (412, 915), (600, 700), (699, 700), (860, 861), (861, 862),
 ]
 
-test "every task's verdict is in full view on an upright phone, whether or not anyone objects" {
-  set_time_limit(2m)
+// Phones on their sides, the narrowest and a wide window on each side of a change of layout, the
+// squarest ones, and a laptop.
+const sideways: List<(Int, Int)> = [
+  (667, 330), (844, 340), (667, 375), (932, 430), (1920, 330), (667, 560), (667, 561), (1280, 561),
+  (667, 640), (667, 641), (1280, 641), (667, 666), (667, 667), (861, 860), (1366, 700),
+]
+
+fn expect_full_view(tab: BrowserTab, windows: [(Int, Int)]) {
+  for (width, height) in windows {
+    tab.resize(width, height)
+    tab.scroll_by(css(".onward"), 0.0, -2000.0)
+    expect obscured(tab, width, height) is none
+  }
+}
+
+test "every task's verdict is in full view either way up, whoever objects, and saved or not" {
+  set_time_limit(3m)
   tab = at_course(9999, Kind.all[each(0..Kind.all.size)])
   tab.visit("/?banquet=9999&friend=99-99-99-99-99-99-99-99")  // This is as long as a masthead gets.
   tab.set_frame_rate(4)
+  tab.set_storage_full(each(false, true))
   for key in ["right", "enter"] { tab.press(key) }
   tab.click("Skip to the verdict")
   for is_opposed in [true, false] {
     expect tab.is_visible("All the delegates") != is_opposed
-    for (width, height) in upright {
-      tab.resize(width, height)
-      tab.scroll_by(css(".onward"), 0.0, -2000.0)
-      expect obscured(tab, width, height) is none
-    }
-
+    expect_full_view(tab, upright + sideways)
     tab.click("Put it right")
   }
 }
@@ -254,10 +265,12 @@ test "so is the verdict of every task's warm-up, and of a table that counts" {
   tab = rehearsing(Kind.all[each(0..Kind.all.size)], [])
   tab.resize(390, 700)
   tab.set_reduced_motion(true)
+  tab.set_storage_full(each(false, true))
   for table in 0..2 {
     for key in ["right", "enter"] { tab.press(key) }
     expect tab.count(css(".points")) == table and tab.count(css(".outcry")) == 1
     expect obscured(tab, 390, 700) is none
+    expect_full_view(tab, [(667, 330), (844, 340), (390, 700)])
     wait(1s)
     tab.click("Next table")
   }
@@ -277,8 +290,9 @@ test "with storage full, nothing covers the button that goes on from a rehearsal
 // With less motion, no short screen of drawing comes between the card and the verdict.
 test "a verdict comes into view, however far the page had been scrolled" {
   is_reduced = each(false, true)
+  (width, height) = each((390, 700), (667, 330))
   tab = resumed(8)
-  tab.resize(390, 700)
+  tab.resize(width, height)
   tab.set_reduced_motion(is_reduced)
   tab.scroll_by(css(".masthead"), 0.0, 600.0)
   tab.click(css(".tiles li:last-child button"))
@@ -287,7 +301,7 @@ test "a verdict comes into view, however far the page had been scrolled" {
     tab.click("Skip to the verdict")
   }
 
-  expect obscured(tab, 390, 700) is none and tab.bounding_box(css(".masthead")).y == 0.0
+  expect obscured(tab, width, height) is none and tab.bounding_box(css(".masthead")).y == 0.0
 }
 
 // A box takes no notice of a clip, so a clipped stroke's is cut to the clip's top and bottom here.
@@ -327,7 +341,7 @@ test "no task's lines cross those words in any shape of window, while they're dr
   expect becomes_true(12s, () => tab.count(css(".stage > svg .fair")) == 1)
   expect tab.is_visible("Skip to the verdict") and not are_words_crossed(tab)
   wait(2s)
-  for (width, height) in [(1920, 1080), (390, 700), (844, 390), (568, 320)] {
+  for (width, height) in [(1920, 1080), (390, 700), (844, 390), (667, 330), (568, 320)] {
     tab.resize(width, height)
     expect tab.is_visible(css(".legend")) and not are_words_crossed(tab)
   }
