@@ -52,9 +52,10 @@ or by Enter. After the verdict, **Put it right** shows the table as it should ha
 - Construction lines never cross the masthead or the legend. Each share, of an area or an angle, is
   filled with its guest's color. In the card's sketches, a blue dot on top of the two marks shows
   where you put the piece. Each sketch shows its own table and piece, whatever else is on the page.
-- On an upright phone of 390 by 700 or larger, a verdict shows the table with its guests, the points,
-  the label, the whole objection and the button that goes on, all at once. To make room, the table
-  may shrink, and the instruction goes once the piece is served. The rest may need scrolling.
+- In a window of at least 390 by 700, or at least 667 by 330, a verdict shows the table with its guests,
+  the points, the label, the whole objection and the button that goes on, all at once. To make room on
+  a phone, either way up, the table may shrink, and the instruction goes once the piece is served. The
+  rest may need scrolling.
 - A course is served once. Placements are saved in the browser, so a reload goes on to the next
   course, and a finished banquet shows its card. The record under the card covers the finished banquets
   that you haven't forgotten. A piece that hasn't been served isn't saved, and a browser that's killed
@@ -249,10 +250,11 @@ A test on "every table" covers all 9999 banquets, and the first 200 rehearsals o
   So are its averages and pull, and that a table with no preview shows no measurement until it's served.
 
 **What's shown can be seen.**
-- Only tested: that each task's verdict fits, in seven upright windows, that lines keep off the words,
+- Only tested: that each task's verdict fits, in 22 windows of both shapes, that lines keep off the words,
   that shares keep their colors, and that a sketch shows its three places. Those tests go by boxes and
-  style sheets, and read no pixels. The phone's layout leaves about 40 pixels for wider fonts.
-- Only tested: that each task's verdict fits in a rehearsal too, at 390 by 700.
+  style sheets, and read no pixels. The smallest phones leave about 20 pixels for wider fonts.
+- Only tested: that each task's verdict fits in a rehearsal too, at 390 by 700, 667 by 330 and 844 by 340.
+  Both are tried with and without the warning of a failed save.
 - Only tested: that each sketch on a card has its own table and piece, and refers to no part of another.
 - Only tested: the notice about saves that can't be read, and that an older save still opens.
 

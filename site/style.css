@@ -45,8 +45,10 @@ html { overflow: auto; background: var(--carpet) }
 
 /* A course has the table on the left, and a menu card beside it. */
 .course {
+  --card-width: min(24rem, 44vw);
+
   display: grid;
-  grid-template-columns: minmax(0, calc((100dvh - 6.5rem) * 800 / 720)) min(24rem, 44vw);
+  grid-template-columns: minmax(0, calc((100dvh - 6.5rem) * 800 / 720)) var(--card-width);
   gap: 1.5rem;
   place-content: center;
   align-items: center;

@@ -41,8 +41,8 @@ pub view Reveal(
   task announce {
     run while not @is_drawing
 
-    // An upright screen has room for the table and the verdict together, but only from its top.
-    if Window.matches_media("(orientation: portrait)") { Window.scroll("html", 0, 0) }
+    // A phone has room for the table and the verdict together, but only from the top of the page.
+    Window.scroll("html", 0, 0)
     on.verdict()
   }
 
