@@ -77,8 +77,8 @@ or by Enter. After the verdict, **Put it right** shows the table as it should ha
 ## Forgetting a banquet
 
 - A finished banquet's card has a quiet button, **Forget this banquet**, and a rehearsal's has none.
-  It asks "Forget banquet 1? This can't be undone.", with the focus on **Keep it**. That button,
-  Escape, Back and a reload all change nothing.
+  It asks "Forget banquet 1? You can't undo this, and you can't play it again.", with the focus on
+  **Keep it**. That button, Escape, Back and a reload all change nothing.
 - **Forget it** leads to the invitation, which says "Banquet 1 is forgotten." until you leave or reload.
   From then on, in every tab, the record and a rehearsal's "At banquets you average" are as if you'd
   never played that banquet. No other banquet changes, and nor does a rehearsal or a friend's points.

@@ -13,7 +13,9 @@ task drop_the_notice {
   if router.url.has('?') { @just_forgotten = none }
 }
 
-pub fn question(number: Number) -> Text { "Forget banquet {number}? This can't be undone." }
+pub fn question(number: Number) -> Text {
+  "Forget banquet {number}? You can't undo this, and you can't play it again."
+}
 
 pub view ForgetButton(number: Number) {
   var is_asking = false

@@ -53,7 +53,7 @@ fn forget(tab: BrowserTab, number: Number) {
 
 const teapot = "Equally far from three points"
 const runner = "Parallel lines"
-const asked = "Forget banquet 1? This can't be undone."
+const asked = "Forget banquet 1? You can't undo this, and you can't play it again."
 const told = "Banquet 1 is forgotten."
 
 pub fn is_over(tab: BrowserTab, banquets: Str) -> Bool {
@@ -250,7 +250,8 @@ test "on a phone, the question shows with both its buttons, and so does the noti
   choose(tab, "Forget this banquet")
   wait(1s)
   for target in [css("dialog"), "Keep it", "Forget it"] { expect is_in_view(tab, target) }
-  expect tab.is_visible(asked) and not tab.overflows_horizontally(css("dialog"))
+  expect tab.is_visible(asked) and tab.is_focused("Keep it")
+  expect not tab.overflows_horizontally(css("dialog"))
   expect not tab.overflows_horizontally(css("html"))
   expect not tab.overflows_horizontally(css(".results"))
   choose(tab, "Forget it")
