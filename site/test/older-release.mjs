@@ -89,6 +89,7 @@ try {
 
     isNewer = true
     const newer = await openTab(browserContextId, query)
+    await newer.until("!localStorage.filler") // A change takes a moment to reach another tab.
     await newer.serve()
     const saved = (await newer.run(`localStorage.${key}`)).replace("{", `{"newField":1,`)
     await newer.run(`localStorage.${key} = ${JSON.stringify(saved)}`)
