@@ -64,9 +64,10 @@ or by Enter. After the verdict, **Put it right** shows the table as it should ha
   device couldn't save your banquet." So does a verdict, since you might leave from there. The warning
   covers nothing, and has nothing to dismiss. A forgetting that's unsaved doesn't bring it up.
 - A tab whose save has failed keeps what it couldn't save until it's reloaded, and still follows the
-  other tabs. Once there's room, its next course or forgetting saves all that the tabs have served or
-  forgotten, and its next rehearsal table does the same for rehearsals. If two tabs served the same
-  course or table, the placement that was saved first stands, and takes the other's place on screen.
+  other tabs. Once there's room, its next course or forgetting saves all that it has served or forgotten,
+  and keeps all that the others have saved. Its next rehearsal table does the same for rehearsals. If two
+  tabs served the same course or table, the placement that was saved first stands, and takes the other's
+  place on screen.
 - A tab that was left open from an older release doesn't save if that would erase what a newer one saved.
 - While the saved games can't be read, the invitation and the banquet say so, and you start afresh.
   The notice goes once you serve a course, and the old text is then set aside under "ledger.unread".
