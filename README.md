@@ -125,6 +125,17 @@ banquet, the record or a friend's points.
   once you serve a table, and the old text is then set aside under "rehearsals.unread". A tab that had
   already read them goes on with them. Unreadable rehearsals don't affect banquets, nor the reverse.
 
+## Known limits
+
+- Two tricks remain, which the owner allows. The Border's answer lies toward the side with more
+  corners. From the simple middle, the Sugar's lies toward the longer part of the rail on about 85% of
+  tables. At banquets, where those two pieces start is also a hint.
+- Nothing lists your banquets, so you have to remember an old one's number.
+- One bad placement in a save makes the whole of that save unreadable.
+- If you go Back through an older challenge, its points are the ones that are remembered.
+- An Enter that's meant for "Skip to the verdict" skips the verdict too, if the drawing has just ended.
+- A tap within 90 cm of the piece doesn't move it, so drag it to make a small correction.
+
 ## The rules, and how they're kept
 
 The proofs are about what the game works out, and the games that a tab holds in memory. All the rules
@@ -227,7 +238,7 @@ A test on "every table" covers all 9999 banquets, and the first 200 rehearsals o
 - A rollback undoes it: if the site goes back to a build that can't forget, and you serve a course
   there, your forgotten banquets return to the record.
 
-**A rehearsal's tables are new, and teach no trick.**
+**A rehearsal's tables are new, and where a piece starts is no hint.**
 - Checked on every deal: the table is of the size that's kept for rehearsing that task. The piece
   starts at least 40 cm from the answer and 50 cm from the middle, where it would be astray.
 - Proved from those checks: no rehearsal's table is a banquet's, or another task's, and each is as
@@ -237,7 +248,6 @@ A test on "every table" covers all 9999 banquets, and the first 200 rehearsals o
   checked as the banquets' are, since a saved rehearsal holds only its placements.
 - Only tested: from where the piece starts, the answer is past the middle on 40 to 60% of tables, in
   every run of 200 among a sliding task's first 600 rehearsals.
-- One trick remains, which the owner allows: the Border's answer lies toward the side with more corners.
 
 **Rehearsing changes no banquet, and a table that counts gives nothing away.**
 - Proved: the *diary*, which holds your rehearsals, takes a table only if it's the next, and touches no
