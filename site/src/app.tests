@@ -1,5 +1,6 @@
 import test_tabs { BrowserTab, css, open_tab, wait }
-import ./playing { moves, perfect, rehearsing, resumed, serve }
+import ./playing { serve }
+import ./testing/games { moves, perfect, rehearsing, resumed }
 
 with test_tabs
 

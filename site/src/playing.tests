@@ -1,14 +1,10 @@
 // Steps that the page tests share.
-import json
-import test_tabs { BrowserTab, css, open_blank_tab, wait }
+import test_tabs { BrowserTab, css, wait }
 import ./geometry/point { Point }
 import ./geometry/segment { Segment }
-import ./rules/banquet { Banquet, Number }
-import ./rules/diary { Diary }
 import ./rules/figure { Kind }
-import ./rules/ledger { Ledger, Placement }
-import ./rules/layout { Layout }
-import ./rules/rehearsal { Rehearsal }
+import ./rules/rehearsal
+import ./testing/games { layouts_of }
 
 pub fn put(tab: BrowserTab, place: Point) {
   tab.point_at(css(".playable"), place.x, place.y)
@@ -33,65 +29,6 @@ pub fn drawn_line(tab: BrowserTab, selector: Str) -> Segment {
     (tab.attribute(css(selector), "d") else "").words().list().filter_map(word => word.to_float())
   [x1, y1, x2, y2] = numbers else panic("that isn't a line")
   Segment { from: Point { x: x1, y: y1 }, to: Point { x: x2, y: y2 } }
-}
-
-// A way to play banquet 1. What the page should say about each was worked out separately, from the
-// tables' corners.
-pub const moves: List<Point> = [
-  Point { x: 528.5, y: 337.0 },  // The runner goes to the simple middle.
-  Point { x: 400.0, y: 300.0 },  // The teapot goes most of the way there.
-  Point { x: 540.0, y: 345.0 },  // The cloth is nearly right.
-  Point { x: 359.6, y: 290.8 },  // The corner is close.
-  Point { x: 334.0, y: 271.3 },  // The sugar is far out, away from the middle.
-  Point { x: 410.0, y: 280.0 },  // The cake is nearly right.
-  Point { x: 576.5, y: 465.5 },  // The candle's ribbon goes to the simple middle.
-  Point { x: 618.7, y: 423.6 },  // The border is nearly right.
-]
-
-// Opens banquet 1 with this many of those moves already saved.
-pub fn resumed(served: Int, address: Str = "/?banquet=1") -> BrowserTab {
-  var book = Ledger()
-  for course, place in moves[..served] {
-    book.serve(1, course, Placement { x: place.x, y: place.y })
-  }
-
-  opened(book, address)
-}
-
-pub fn opened(book: Ledger, address: Str) -> BrowserTab {
-  tab = open_blank_tab()
-  tab.store(:local, "ledger", json.encode(book))
-  tab.visit(address)
-  tab
-}
-
-// Opens a banquet at its course of this kind.
-pub fn at_course(number: Number, kind: Kind) -> BrowserTab {
-  var book = Ledger()
-  for i, course in Banquet(number).courses {
-    if course.kind == kind { break }
-    book.serve(number, i, Placement { x: course.layout.answer.x, y: course.layout.answer.y })
-  }
-
-  opened(book, "/?banquet={number}")
-}
-
-// The misses of a flawless rehearsal.
-pub const perfect: List<Int> = [0, 0, 0, 0, 0, 0]
-
-// Opens a rehearsal of this task, after earlier ones that missed by these distances. Each list
-// begins with its warm-up, and the last may be unfinished.
-pub fn rehearsing(kind: Kind, played: [List<Int>]) -> BrowserTab {
-  var kept = Diary()
-  for misses in played { rehearsal.play(edit kept, kind, misses) }
-  tab = open_blank_tab()
-  tab.store(:local, "rehearsals", json.encode(kept))
-  tab.visit("/?rehearse={kind.word}")
-  tab
-}
-
-pub fn layouts_of(kind: Kind, number: Int) -> List<Layout> {
-  Rehearsal(kind, number).tables().map(table => table.puzzle.layout)
 }
 
 // Plays a whole rehearsal to its card, missing by these distances.

@@ -2,17 +2,15 @@
 import json
 import random
 import test_tabs { BrowserTab, css, open_tab, role }
-import ./playing { layouts_of, moves, obscured, position, resumed }
-import ./rules/banquet { Banquet }
-import ./screens/forgetting { at_card, choose, forget_this, is_over, sit_down }
+import ./screens/forgetting { choose, forget_this, is_over, sit_down }
+import ./playing { obscured, position }
+import ./testing/games { answers, card_of_three, early_slips, finished, layouts_of, moves, resumed }
 import ./words
 
 with test_tabs
 
 const banquet_warning = "This device couldn't save your banquet."
 const rehearsal_warning = "This device couldn't save your rehearsal."
-
-fn answer(number: Number, course: Int) -> Point { Banquet(number).courses[course].layout.answer }
 
 fn serve_and_go_on(tab: BrowserTab, place: Point) {
   playing.serve(tab, place)
@@ -36,10 +34,10 @@ test "a tab that couldn't save a course saves it later, along with what another 
   set_time_limit(2m)
   (first, second) = (open_tab("/?banquet=9"), open_tab("/?banquet=4"))
   first.set_storage_full(true)
-  serve_and_go_on(first, answer(9, 0))
+  serve_and_go_on(first, answers(9)[0])
   first.set_storage_full(false)
-  serve_and_go_on(second, answer(4, 0))
-  for course in 1..8 { serve_and_go_on(first, answer(9, course)) }
+  serve_and_go_on(second, answers(4)[0])
+  for course in 1..8 { serve_and_go_on(first, answers(9)[course]) }
   for tab in [first, second] { tab.reload() }
   expect first.texts(css(".total")) == ["800 / 800"]
   expect is_laying(second, "Course 2 of 8") and has_points(second, 100)
@@ -47,13 +45,13 @@ test "a tab that couldn't save a course saves it later, along with what another 
 
 test "a tab that couldn't forget a banquet does so later, and keeps what another tab forgot" {
   set_time_limit(2m)
-  (first, second, third) = (at_card(1), open_tab("/?banquet=2"), open_tab("/?banquet=3"))
+  (first, second, third) = (card_of_three(1), open_tab("/?banquet=2"), open_tab("/?banquet=3"))
   first.set_storage_full(true)
   forget_this(first)
   first.set_storage_full(false)
   forget_this(second)
   sit_down(first, 9)
-  serve_and_go_on(first, answer(9, 0))
+  serve_and_go_on(first, answers(9)[0])
   expect is_over(third, "1 banquet")
   first.reload()
   expect is_laying(first, "Course 2 of 8")
@@ -70,7 +68,7 @@ test "if two tabs served the same course, the placement that's saved stands" {
   playing.serve(first, moves[0])
   expect has_points(first, 13)
   first.set_storage_full(false)
-  playing.serve(second, answer(1, 0))
+  playing.serve(second, answers(1)[0])
   choose(first, "Next course")
   playing.serve(first, moves[1])
   expect has_points(first, 114)
@@ -101,7 +99,7 @@ test "with storage full, every later course and the card say so, and nothing has
   tab.set_storage_full(true)
   for course in 0..8 {
     expect tab.texts(role(:alert)) == (if course == 0 { [] } else { [banquet_warning] })
-    playing.serve(tab, answer(1, course))
+    playing.serve(tab, answers(1)[course])
     expect obscured(tab, 390, 700) is none and not tab.is_visible("Dismiss")
     choose(tab, css(".onward"))
   }
@@ -115,10 +113,10 @@ test "the warning goes once the save succeeds" {
   tab = open_tab("/?banquet=1")
   tab.resize(390, 700)
   tab.set_storage_full(true)
-  for course in 0..2 { serve_and_go_on(tab, answer(1, course)) }
+  for course in 0..2 { serve_and_go_on(tab, answers(1)[course]) }
   expect tab.is_visible(banquet_warning) and forgetting.is_in_view(tab, role(:alert))
   tab.set_storage_full(false)
-  serve_and_go_on(tab, answer(1, 2))
+  serve_and_go_on(tab, answers(1)[2])
   for _ in 0..2 {
     expect is_laying(tab, "Course 4 of 8") and has_points(tab, 300) and tab.count(role(:alert)) == 0
     tab.reload()
@@ -126,7 +124,7 @@ test "the warning goes once the save succeeds" {
 }
 
 test "a forgetting that couldn't be saved has its own sentence, and covers nothing" {
-  tab = at_card(1)
+  tab = card_of_three(1)
   tab.resize(390, 700)
   tab.set_storage_full(true)
   forget_this(tab)
@@ -179,7 +177,7 @@ fn warnings(game: Game, kept: [Deed], unsaved: [Deed]) -> List<Text> {
 }
 
 // Goes from the invitation to a game without reloading, and does what comes next there.
-fn play(tab: BrowserTab, game: Game, index: Int, key: Str, alerts: [Text]) -> Deed? {
+fn take_turn(tab: BrowserTab, game: Game, index: Int, key: Str, alerts: [Text]) -> Deed? {
   if game.task is some(kind) {
     choose(tab, words.rehearse(kind))
     expect is_laying(tab, if index % 6 == 0 { "Warm-up" } else { "Table {index % 6} of 5" })
@@ -225,7 +223,7 @@ test "whichever saves fail, nothing that's saved is lost, and a tab says just wh
     tab.set_storage_full(is_full)
     index = deeds_at(together(kept, unsaved[who]), game).size
     alerts = warnings(game, kept, unsaved[who])
-    deed = play(tab, game, index, ["left", "right"][who], alerts) else continue
+    deed = take_turn(tab, game, index, ["left", "right"][who], alerts) else continue
     unsaved[who].push(deed)
     if not is_full {
       kept = together(kept, unsaved[who].filter(it => it.game.is_saved_with(game)))
@@ -250,7 +248,7 @@ test "whichever saves fail, nothing that's saved is lost, and a tab says just wh
 }
 
 test "nor does it matter if the tab missed the news, or if making room emptied or damaged storage" {
-  news = each(some(json.encode(forgetting.finished([2]))), some("garbage"), none)
+  news = each(some(json.encode(finished([2], early_slips))), some("garbage"), none)
   tab = resumed(1)
   tab.set_storage_full(true)
   serve_by_keys(tab)

@@ -1,21 +1,16 @@
 import ../geometry/point { Point }
-import ./ledger { Placement }
+import ../testing/games { play, pulled }
 import ./puzzle
-
-// Puts every piece this fraction of the way from its answer to its simple middle.
-pub fn play(edit book: Ledger, number: banquet.Number, pull: F64, courses: Int = 8) {
-  for i, course in Banquet(number).courses[..courses] {
-    place = course.layout.answer.toward(course.layout.middle, pull)
-    book.serve(number, i, Placement { x: place.x, y: place.y })
-  }
-}
 
 expect habits(recorded_verdicts(Ledger())).is_empty()
 
 test "habits are averaged over the finished banquets, and leave out one that's half played" {
   var book = Ledger()
-  for (number, pull) in [(5, 0.0), (6, 1.0), (7, 1.0)] { play(edit book, number, pull) }
-  play(edit book, 8, 0.0, courses: 7)
+  for (number, pull) in [(5, 0.0), (6, 1.0), (7, 1.0)] {
+    play(edit book, number, pulled(number, pull))
+  }
+
+  play(edit book, 8, pulled(8, 0.0)[..7])
 
   found = habits(recorded_verdicts(book))
   expect found.map(row => row.kind) == Kind.all.map(kind => kind)
@@ -31,12 +26,9 @@ test "the habits are as if the forgotten banquets had never been played" (banque
   var book = Ledger(), never_played = Ledger()
   for i, played in banquets {
     (pull, courses) = (F64(played.tenths_to_middle) / 10.0, if played.is_finished { 8 } else { 7 })
-    play(edit book, i + 1, pull, courses: courses)
-    if played.is_forgotten {
-      book.forget(i + 1)
-    } else {
-      play(edit never_played, i + 1, pull, courses: courses)
-    }
+    places = pulled(i + 1, pull)[..courses]
+    play(edit book, i + 1, places)
+    if played.is_forgotten { book.forget(i + 1) } else { play(edit never_played, i + 1, places) }
   }
 
   expect habits(recorded_verdicts(book)) == habits(recorded_verdicts(never_played))
@@ -44,13 +36,13 @@ test "the habits are as if the forgotten banquets had never been played" (banque
 
 test "a guess that overshoots pulls no harder than the middle itself" {
   var book = Ledger()
-  play(edit book, 1, 1.4)
+  play(edit book, 1, pulled(1, 1.4))
   expect habits(recorded_verdicts(book)).all(row => row.pull_percent == 100)
 }
 
 test "nor does one that's as far away from the middle" {
   var book = Ledger()
-  play(edit book, 1, -1.4)
+  play(edit book, 1, pulled(1, -1.4))
   expect habit(:teapot, recorded_verdicts(book))?.pull_percent == -100
 }
 
@@ -58,8 +50,8 @@ test "nor does one that's as far away from the middle" {
 test "one poor guess doesn't outweigh a careful one" {
   (pull, percent) = each((1.4, 50), (-1.4, -50))
   var book = Ledger()
-  play(edit book, 1, pull)
-  play(edit book, 2, 0.0)
+  play(edit book, 1, pulled(1, pull))
+  play(edit book, 2, pulled(2, 0.0))
   expect habit(:teapot, recorded_verdicts(book))?.pull_percent == percent
 }
 

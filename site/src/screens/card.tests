@@ -1,8 +1,8 @@
 import test_tabs { BrowserTab, css }
-import ../playing { drawn_line, is_at, layouts_of, opened, perfect, rehearsing, resumed }
-import ../rules/banquet { Number }
-import ../rules/habits
-import ../rules/ledger { Ledger, Placement }
+import ../playing { drawn_line, is_at }
+import ../testing/games {
+  after, card_with, layouts_of, perfect, pulled, rehearsal_card, rehearsing, resumed, slip,
+}
 
 with test_tabs
 
@@ -39,13 +39,6 @@ test "another banquet starts from nothing, and Back returns to the card" {
   expect tab.texts(css(".total")) == ["357 / 800"]
 }
 
-// The card, with every piece this fraction of the way from its answer to its simple middle.
-fn card_of(number: Number, pull: F64) -> BrowserTab {
-  var book = Ledger()
-  habits.play(edit book, number, pull)
-  opened(book, "/?banquet={number}")
-}
-
 // Whatever a sketch draws last is on top of all the rest.
 fn topmost(course: Int) -> Text {
   ".tiles li:nth-child({course + 1}) .tile > svg > :last-child"
@@ -54,12 +47,12 @@ fn topmost(course: Int) -> Text {
 test "the marks don't hide where banquet 8's cake was put" {
   cake = Banquet(8).courses[5].layout
   place = cake.answer.toward(cake.middle, 0.4)
-  expect is_at(card_of(8, 0.4), topmost(5), place.x, place.y)
+  expect is_at(after(8, pulled(8, 0.4)), topmost(5), place.x, place.y)
 }
 
 test "in every sketch the piece is on top, and both marks show round it, even if it's on one" {
   pull = each(0.0, 0.5, 1.0)
-  tab = card_of(8, pull)
+  tab = after(8, pulled(8, pull))
   tab.resize(390, 700)
   for i, course in Banquet(8).courses {
     place = course.layout.answer.toward(course.layout.middle, pull)
@@ -115,31 +108,18 @@ fn expect_own_sketches(tab: BrowserTab, layouts: [Layout]) {
 test "every sketch of every task has its own table and piece, and takes nothing from another" {
   set_time_limit(2m)
   kind = Kind.all[each(0..Kind.all.size)]
-  tab = rehearsing(kind, [perfect])
-  tab.visit("/?rehearse={kind.word}&card=1")
+  tab = rehearsal_card(kind, [perfect])
   expect_own_sketches(tab, layouts_of(kind, 1)[1..])
 }
 
 test "so does every sketch on a banquet's card" {
-  expect_own_sketches(card_of(8, 0.0), Banquet(8).courses.map(course => course.layout))
-}
-
-// What banquet 1's card offers, with these pieces moved and all the others on their answers.
-fn offer_after(moved: [(Kind, F64, F64)]) -> BrowserTab {
-  var book = Ledger()
-  for i, course in Banquet(1).courses {
-    answer = (course.kind, course.layout.answer.x, course.layout.answer.y)
-    (_, x, y) = moved.first_where(move => move.0 == course.kind) else answer
-    book.serve(1, i, Placement { x, y })
-  }
-
-  opened(book, "/?banquet=1")
+  expect_own_sketches(after(8, pulled(8, 0.0)), Banquet(8).courses.map(course => course.layout))
 }
 
 const offer = "article a[href^='?rehearse']"
 
 test "the card offers the course that was taken for the middle, over one with fewer points" {
-  tab = offer_after([(:teapot, 486.0, 242.0), (:runner, 528.5, 337.0)])
+  tab = card_with([slip(:teapot, 486.0, 242.0), slip(:runner, 528.5, 337.0)])
   expect tab.texts(css(".earned"))[..2] == ["13", "2"]
   expect tab.texts(css(offer)) == ["Rehearse the Runner"]
   tab.click("Rehearse the Runner")
@@ -151,15 +131,15 @@ test "of several that were taken for the middle, it offers the one with the fewe
 }
 
 test "failing those, it offers the worst that wasn't seen truly, or none" {
-  expect offer_after([(:teapot, 486.0, 242.0)]).texts(css(offer)) == ["Rehearse the Teapot"]
-  expect offer_after([(:teapot, 349.8, 355.5), (:cake, 378.0, 273.4)]).texts(css(offer))
+  expect card_with([slip(:teapot, 486.0, 242.0)]).texts(css(offer)) == ["Rehearse the Teapot"]
+  expect card_with([slip(:teapot, 349.8, 355.5), slip(:cake, 378.0, 273.4)]).texts(css(offer))
     == ["Rehearse the Cake"]
-  expect offer_after([(:cake, 410.0, 280.0)]).count(css(offer)) == 0
-  expect offer_after([]).count(css(offer)) == 0
+  expect card_with([slip(:cake, 410.0, 280.0)]).count(css(offer)) == 0
+  expect card_with([]).count(css(offer)) == 0
 }
 
 test "the earlier course wins a tie" {
-  tab = offer_after([(:teapot, 349.8, 355.5), (:cake, 383.0, 273.4)])
+  tab = card_with([slip(:teapot, 349.8, 355.5), slip(:cake, 383.0, 273.4)])
   expect tab.texts(css(".tile:has(.close) .earned")) == ["50", "50"]
   expect tab.texts(css(offer)) == ["Rehearse the Teapot"]
 }

@@ -1,34 +1,12 @@
 import json
 import test_tabs { BrowserTab, css, open_tab, role, wait }
 import ../app
-import ../playing { opened, perfect, rehearse, rehearsing, serve }
 import ../rules/banquet { Banquet }
-import ../rules/figure { Kind }
-import ../rules/ledger { Ledger, Placement }
+import ../rules/ledger { Ledger }
+import ../playing { serve }
+import ../testing/games { card_of_three, early_slips, finished, opened, perfect, rehearsal_card }
 
 with test_tabs
-
-const misses: List<(Int, Kind, Placement)> = [
-  (1, :teapot, Placement { x: 486.0, y: 242.0 }),
-  (1, :runner, Placement { x: 528.5, y: 337.0 }),
-  (2, :teapot, Placement { x: 426.9, y: 405.4 }),
-]
-
-// These banquets are finished, with every piece but those on its answer.
-pub fn finished(numbers: [Number]) -> Ledger {
-  var book = Ledger()
-  for number in numbers {
-    for i, course in Banquet(number).courses {
-      missed = misses.first_where(miss => miss.0 == number and miss.1 == course.kind)
-      answer = Placement { x: course.layout.answer.x, y: course.layout.answer.y }
-      book.serve(number, i, missed.map(miss => miss.2) else answer)
-    }
-  }
-
-  book
-}
-
-pub fn at_card(number: Number) -> BrowserTab { opened(finished([1, 2, 3]), "/?banquet={number}") }
 
 // A quicker press would be taken for a double one.
 pub fn choose(tab: BrowserTab, target: Str) {
@@ -67,7 +45,7 @@ fn row(tab: BrowserTab, relation: Str) -> Text {
 fn rows(tab: BrowserTab) -> List<Text> { tab.texts(css(".record tbody tr:has(a)")) }
 
 test "a forgotten banquet leaves the record, and stays out after a reload" {
-  tab = at_card(1)
+  tab = card_of_three(1)
   expect is_over(tab, "3 banquets")
   expect row(tab, teapot) == "47 1 of 3 0 of 3 20%" and row(tab, runner) == "71 2 of 3 1 of 3 33%"
   forget_this(tab)
@@ -81,7 +59,7 @@ test "a forgotten banquet leaves the record, and stays out after a reload" {
 }
 
 test "forgetting the good banquets leaves the poor one's figures" {
-  tab = at_card(3)
+  tab = card_of_three(3)
   forget_this(tab)
   expect tab.is_visible("Banquet 3 is forgotten.")
   tab.visit("/?banquet=2")
@@ -92,19 +70,19 @@ test "forgetting the good banquets leaves the poor one's figures" {
 }
 
 test "another card, and the order of its record, are as if the banquet had never been played" {
-  tab = at_card(1)
+  tab = card_of_three(1)
   before = rows(tab).map(line => line[..8])
   forget_this(tab)
   tab.visit("/?banquet=2")
   never_played = open_tab("/?banquet=2", browser: "other")
-  never_played.store(:local, "ledger", json.encode(finished([2, 3])))
+  never_played.store(:local, "ledger", json.encode(finished([2, 3], early_slips)))
   expect tab.screen() == never_played.screen() and rows(tab).map(line => line[..8]) != before
 }
 
 type Refusal = keep | escape | reload | back
 
 test "nothing is forgotten without a yes" {
-  tab = opened(finished([1, 2, 3]), "/")
+  tab = opened(finished([1, 2, 3], early_slips), "/")
   sit_down(tab, 1)
   before = tab.stored(:local, "ledger")
   for refusal in Refusal.all {
@@ -127,7 +105,7 @@ test "nothing is forgotten without a yes" {
 
 test "the invitation tells of it until the player leaves or reloads" {
   way_out = each(none, some("Lay today's banquet"), some("Rehearse the Cake"))
-  tab = at_card(1)
+  tab = card_of_three(1)
   forget_this(tab)
   wait(10s)
   expect tab.is_visible(told)
@@ -143,10 +121,9 @@ test "the invitation tells of it until the player leaves or reloads" {
 
 test "a rehearsal's card follows the record, keeps its own figures, and can't be forgotten" {
   set_time_limit(2m)
-  card = rehearsing(:teapot, [perfect])
-  card.visit("/?rehearse=teapot&card=1")
+  card = rehearsal_card(:teapot, [perfect])
   diary = card.stored(:local, "rehearsals")
-  tab = at_card(1)
+  tab = card_of_three(1)
   for number, average in [47, 70, 100] {
     expect card.is_visible("At banquets you average {average}.")
     forget(tab, number + 1)
@@ -163,7 +140,7 @@ test "a rehearsal's card follows the record, keeps its own figures, and can't be
 
 test "a banquet that's under way keeps its place and its friend, and counts once it's finished" {
   set_time_limit(2m)
-  tab = opened(finished([1, 2, 3]), "/?banquet=4&friend=88-45-100-7-63-92-14-71")
+  tab = opened(finished([1, 2, 3], early_slips), "/?banquet=4&friend=88-45-100-7-63-92-14-71")
   for i, course in Banquet(4).courses {
     if i == 2 {
       forget(tab, 1)
@@ -180,7 +157,7 @@ test "a banquet that's under way keeps its place and its friend, and counts once
 }
 
 test "a record in another tab follows, even if two tabs are asking at once" {
-  (first, second, third) = (at_card(1), open_tab("/?banquet=2"), open_tab("/?banquet=3"))
+  (first, second, third) = (card_of_three(1), open_tab("/?banquet=2"), open_tab("/?banquet=3"))
   if each(false, true) {
     for target in ["Forget this banquet", "Forget it"] {
       for tab in [first, second] { choose(tab, target) }
@@ -197,8 +174,8 @@ test "a record in another tab follows, even if two tabs are asking at once" {
 }
 
 test "a tab that missed the news neither brings a banquet back nor loses a new one" {
-  tab = at_card(1)
-  var ahead = finished([1, 2, 3, 4])
+  tab = card_of_three(1)
+  var ahead = finished([1, 2, 3, 4], early_slips)
   ahead.forget(2)
   tab.store(:local, "ledger", json.encode(ahead), is_heard: false)
   forget_this(tab)
@@ -206,14 +183,14 @@ test "a tab that missed the news neither brings a banquet back nor loses a new o
 }
 
 test "the invitation doesn't say that a banquet is forgotten if the ledger no longer had it" {
-  tab = at_card(1)
-  tab.store(:local, "ledger", json.encode(finished([2])), is_heard: false)
+  tab = card_of_three(1)
+  tab.store(:local, "ledger", json.encode(finished([2], early_slips)), is_heard: false)
   forget_this(tab)
   expect tab.address() == "/" and not tab.is_visible(told)
 }
 
 test "three banquets that were saved before there was forgetting open as they were" {
-  (old_save, rest) = json.encode(finished([1, 2, 3])).cut_text(`,"forgotten"`)
+  (old_save, rest) = json.encode(finished([1, 2, 3], early_slips)).cut_text(`,"forgotten"`)
   tab = open_tab("/")
   tab.store(:local, "ledger", old_save + "}")
   tab.visit("/?banquet=1")
@@ -223,7 +200,7 @@ test "three banquets that were saved before there was forgetting open as they we
 }
 
 test "with storage full, the invitation says each time that it couldn't be saved" {
-  tab = at_card(1)
+  tab = card_of_three(1)
   before = tab.stored(:local, "ledger")
   tab.set_storage_full(true)
   for number in 1..=2 {
@@ -244,7 +221,7 @@ pub fn is_in_view(tab: BrowserTab, target: Str) -> Bool {
 }
 
 test "on a phone, the question shows with both its buttons, and so does the notice after it" {
-  tab = at_card(1)
+  tab = card_of_three(1)
   tab.resize(390, 700)
   tab.set_storage_full(each(false, true))
   choose(tab, "Forget this banquet")
@@ -259,7 +236,7 @@ test "on a phone, the question shows with both its buttons, and so does the noti
 }
 
 test "by keys, Enter twice keeps the banquet, and it takes a Tab to forget it" {
-  tab = at_card(1)
+  tab = card_of_three(1)
   tab.resize(390, 700)
   app.choose(tab, "Forget this banquet")
   expect tab.is_visible(asked)
@@ -274,7 +251,7 @@ test "by keys, Enter twice keeps the banquet, and it takes a Tab to forget it" {
 }
 
 test "a forgotten banquet has no card and can't be played again, by Back or by a friend's link" {
-  tab = at_card(1)
+  tab = card_of_three(1)
   forget_this(tab)
   if each(true, false) { tab.back() } else { tab.visit("/?banquet=1&friend=1-2-3-4-5-6-7-8") }
   expect tab.texts(css("h1")) == ["You've forgotten banquet 1"] and is_over(tab, "2 banquets")
@@ -284,7 +261,7 @@ test "a forgotten banquet has no card and can't be played again, by Back or by a
 }
 
 test "another tab at the same card drops its question, and has no record once none is left" {
-  (tab, other) = (at_card(1), open_tab("/?banquet=1"))
+  (tab, other) = (card_of_three(1), open_tab("/?banquet=1"))
   choose(other, "Forget this banquet")
   forget_this(tab)
   expect other.texts(css("h1")) == ["You've forgotten banquet 1"] and not other.is_visible(asked)

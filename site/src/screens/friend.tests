@@ -1,8 +1,8 @@
 import random
 import test_tabs { BrowserTab, css, open_tab, role }
 import ../geometry/point { Point }
-import ../playing { resumed, serve }
-import ../rules/banquet { Banquet }
+import ../playing { serve }
+import ../testing/games { answers, resumed, slip, with_slips }
 
 with test_tabs
 
@@ -43,12 +43,10 @@ const first_link = "/?banquet=1&friend=88-45-100-7-63-92-14-71"
 
 fn masthead(tab: BrowserTab) -> Text { tab.texts(css(".masthead p"))[0] }
 
-// Puts every piece on its answer, but for the teapot if it's given a place.
-fn finish(tab: BrowserTab, number: Number, teapot: Point? = none) {
-  for i, course in Banquet(number).courses {
-    answer = course.layout.answer
-    serve(tab, if course.kind == :teapot { teapot else answer } else { answer })
-    tab.click(if i < 7 { "Next course" } else { "See your card" })
+fn finish(tab: BrowserTab, places: [Point]) {
+  for course, place in places {
+    serve(tab, place)
+    tab.click(if course < 7 { "Next course" } else { "See your card" })
   }
 }
 
@@ -57,7 +55,7 @@ test "a friend's points outlast the link, until a later valid challenge replaces
   tab = open_tab(first_link)
   tab.visit("/?banquet=1")
   expect masthead(tab) == "Banquet 1 · 0 points · 480 to beat"
-  finish(tab, 1, teapot: Point { x: 486.0, y: 242.0 })
+  finish(tab, with_slips(1, [slip(:teapot, 486.0, 242.0)]))
   expect tab.texts(css(".total")) == ["702 / 800"]
   expect tab.texts(css(".comparison"))
     == ["Your friend scored 480 at the same tables. You win by 222."]
@@ -75,7 +73,7 @@ test "a challenge doesn't begin its banquet, so Another banquet still leads ther
   set_time_limit(2m)
   tab = open_tab(first_link)
   tab.visit("/?banquet=2")
-  finish(tab, 2)
+  finish(tab, answers(2))
   tab.click("Another banquet")
   expect masthead(tab) == "Banquet 1 · 0 points · 480 to beat"
 }

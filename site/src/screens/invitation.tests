@@ -1,6 +1,7 @@
 import test_tabs { becomes_true, css, open_tab, role, wait }
-import ../playing { put, rehearsing }
 import ../rules/room
+import ../playing { put }
+import ../testing/games { rehearsing }
 
 with test_tabs
 

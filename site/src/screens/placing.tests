@@ -1,6 +1,7 @@
 import test_tabs { BrowserTab, css, open_blank_tab, open_tab, wait }
-import ../playing { at_course, is_at, layouts_of, position, put, resumed }
 import ../rules/figure { Kind }
+import ../playing { is_at, position, put }
+import ../testing/games { at_course, layouts_of, resumed }
 
 with test_tabs
 

@@ -1,27 +1,19 @@
 import json
-import test_tabs { BrowserTab, css, open_tab }
+import test_tabs { BrowserTab, css }
 import ../geometry/point { Point }
-import ../playing { layouts_of, perfect, rehearse, rehearsing, serve }
 import ../rules/diary { Diary }
 import ../rules/figure { Kind }
 import ../rules/ledger { Placement }
+import ../playing { rehearse, serve }
+import ../testing/games { card_with, layouts_of, mixed, perfect, rehearsal_card, slip, with_saved }
 
 with test_tabs
 
-const mixed: List<Int> = [40, 0, 5, 10, 25, 50]
-
 fn history(tab: BrowserTab) -> List<Text> { tab.texts(css(".history li")) }
-
-// The card of the last of these rehearsals.
-fn card_after(kind: Kind, played: [List<Int>]) -> BrowserTab {
-  tab = rehearsing(kind, played)
-  tab.visit("/?rehearse={kind.word}&card={played.size}")
-  tab
-}
 
 test "a first rehearsal has its own average alone, and a better second one is a new best" {
   set_time_limit(2m)
-  tab = card_after(:teapot, [mixed])
+  tab = rehearsal_card(:teapot, [mixed])
   expect tab.texts(css(".total")) == ["Average 70"] and history(tab) == ["70"]
   expect not tab.is_visible("A new best.") and not tab.has_text(css("main"), "At banquets")
   tab.click("Rehearse again")
@@ -41,13 +33,13 @@ test "equaling the best isn't a new one, and nor is beating it by less than show
     ([mixed, perfect, perfect], "70 100 100"),
     ([mixed, [0, 0, 0, 0, 0, 3], perfect], "70 100 100"),
   )
-  tab = card_after(:teapot, played)
+  tab = rehearsal_card(:teapot, played)
   expect history(tab).join(" ") == averages and not tab.is_visible("A new best.")
 }
 
 test "the history has the last ten, and only of its own task" {
   set_time_limit(2m)
-  tab = card_after(:teapot, [mixed] + List.filled(11, perfect))
+  tab = rehearsal_card(:teapot, [mixed] + List.filled(11, perfect))
   expect history(tab) == List.filled(10, "100")
   tab.visit("/?rehearse=cake")
   rehearse(tab, :cake, 1, [0, 25, 25, 25, 25, 25])
@@ -55,7 +47,7 @@ test "the history has the last ten, and only of its own task" {
 }
 
 test "a best that's too old to be listed still has to be beaten" {
-  tab = card_after(:sugar, [perfect] + List.filled(10, mixed) + [[0, 5, 5, 5, 5, 5]])
+  tab = rehearsal_card(:sugar, [perfect] + List.filled(10, mixed) + [[0, 5, 5, 5, 5, 5]])
   expect history(tab)[8..] == ["70", "96"] and not tab.is_visible("A new best.")
 }
 
@@ -67,10 +59,7 @@ fn card_with_pulls(kind: Kind, pulls: [F64]) -> BrowserTab {
     kept.serve(kind, 1, table, Placement { x: place.x, y: place.y })
   }
 
-  tab = open_tab("/")
-  tab.store(:local, "rehearsals", json.encode(kept))
-  tab.visit("/?rehearse={kind.word}&card=1")
-  tab
+  with_saved("rehearsals", json.encode(kept), "/?rehearse={kind.word}&card=1")
 }
 
 test "two borders of five on the middle are a pull of 40%, whatever the warm-up was" {
@@ -87,7 +76,7 @@ test "wild tries are left out of the pull" {
 
 test "the card gives the record's average, and the banquet and the record stay as they were" {
   set_time_limit(2m)
-  tab = record.after_teapots([Placement { x: 486.0, y: 242.0 }])
+  tab = card_with([slip(:teapot, 486.0, 242.0)])
   before = tab.screen()
   tab.visit("/?rehearse=teapot")
   rehearse(tab, :teapot, 1, perfect)
@@ -100,7 +89,7 @@ test "the card gives the record's average, and the banquet and the record stay a
 }
 
 test "an unfinished banquet gives no average" {
-  tab = card_after(:runner, [perfect])
+  tab = rehearsal_card(:runner, [perfect])
   tab.visit("/?banquet=1")
   serve(tab, Point { x: 528.5, y: 337.0 })
   tab.visit("/?rehearse=runner&card=1")

@@ -1,9 +1,9 @@
 import json
-import test_tabs { BrowserTab, css, in_row, wait }
-import ../playing { opened, resumed }
+import test_tabs { css, in_row, wait }
 import ../rules/banquet { Banquet }
 import ../rules/figure { Kind }
-import ../rules/ledger { Ledger, Placement }
+import ../rules/ledger { Ledger }
+import ../testing/games { answers, card_with, finished, opened, play, resumed, slip }
 
 with test_tabs
 
@@ -27,7 +27,7 @@ test "a pull away from the middle is drawn to the left" {
 test "a second banquet is averaged in" {
   tab = resumed(8)
   var book = json.decode<Ledger>(tab.stored(:local, "ledger") else "")
-  habits.play(edit book, 2, 0.0)
+  play(edit book, 2, answers(2))
   tab.store(:local, "ledger", json.encode(book))
   expect tab.texts(css(".record h2")) == ["Your eye, over 2 banquets"]
   expect tab.texts(css("tr", showing: "Parallel"))
@@ -35,23 +35,10 @@ test "a second banquet is averaged in" {
 }
 
 const teapot = "Equally far from three points"
-const far_past = Placement { x: 486.0, y: 242.0 }
-
-// Finishes banquets 1, 2 and so on with the teapot at these places, and all else on its answer.
-pub fn after_teapots(places: [Placement]) -> BrowserTab {
-  var book = Ledger()
-  for i, place in places {
-    for index, course in Banquet(i + 1).courses {
-      answer = Placement { x: course.layout.answer.x, y: course.layout.answer.y }
-      book.serve(i + 1, index, if course.kind == :teapot { place } else { answer })
-    }
-  }
-
-  opened(book, "/?banquet=1")
-}
+const far_past = slip(:teapot, 486.0, 242.0)
 
 test "a relation whose tries are all wild has no pull, whichever way they went" {
-  tab = after_teapots([each(far_past, Placement { x: 263.6, y: 469.0 })])
+  tab = card_with([each(far_past, slip(:teapot, 263.6, 469.0))])
   expect tab.texts(css("tr", showing: teapot))
     == ["{teapot} 2 0 of 1 0 of 1 Too wild to tell Rehearse"]
   expect tab.count(in_row(teapot, css(".bar"))) == 0 and tab.count(css(".bar")) == 7
@@ -59,33 +46,22 @@ test "a relation whose tries are all wild has no pull, whichever way they went" 
 }
 
 test "a wild try is left out of the pull, and counts in the other columns" {
-  tab = after_teapots([far_past, Placement { x: 426.9, y: 405.4 }])
+  tab = opened(finished([1, 2], [far_past, slip(:teapot, 426.9, 405.4, banquet: 2)]), "/?banquet=1")
   expect tab.texts(css("tr", showing: teapot)) == ["{teapot} 21 0 of 2 0 of 2 40% Rehearse"]
 }
 
 test "a try that's taken for the middle counts in the pull, and so does one that's only astray" {
-  (place, row) = each(
-    (Placement { x: 452.6, y: 276.1 }, "5 0 of 1 1 of 1 100%"),
-    (Placement { x: 297.0, y: 434.9 }, "5 0 of 1 0 of 1 -100%"),
+  (slipped, row) = each(
+    (slip(:teapot, 452.6, 276.1), "5 0 of 1 1 of 1 100%"),
+    (slip(:teapot, 297.0, 434.9), "5 0 of 1 0 of 1 -100%"),
   )
-  expect after_teapots([place]).texts(css("tr", showing: teapot)) == ["{teapot} {row} Rehearse"]
+  expect card_with([slipped]).texts(css("tr", showing: teapot)) == ["{teapot} {row} Rehearse"]
 }
 
 test "by pull, a row that's too wild to tell sorts as lower than even -100%" {
-  var book = Ledger()
-  for index, course in Banquet(1).courses {
-    place = course.layout.answer.toward(
-      course.layout.middle,
-      if course.kind == :cake { -1.2 } else { 0.0 },
-    )
-    book.serve(
-      1,
-      index,
-      if course.kind == :teapot { far_past } else { Placement { x: place.x, y: place.y } },
-    )
-  }
-
-  tab = opened(book, "/?banquet=1")
+  cake = Banquet(1).courses[5].layout
+  shy = cake.answer.toward(cake.middle, -1.2)
+  tab = card_with([far_past, slip(:cake, shy.x, shy.y)])
   tab.click("Pull to the middle")
   rising = tab.texts(css(".record tbody tr > :nth-child(5)"))
   expect rising[..3] == ["Too wild to tell", "-100%", "0%"]
@@ -96,9 +72,7 @@ test "by pull, a row that's too wild to tell sorts as lower than even -100%" {
 
 test "each row offers its own task to rehearse, even after a flawless banquet" {
   set_time_limit(2m)
-  var book = Ledger()
-  habits.play(edit book, 1, 0.0)
-  tab = opened(book, "/?banquet=1")
+  tab = card_with([])
   for kind in Kind.all {
     relations = tab.texts(css(".record tbody tr > :first-child"))
     row = relations.find_where(relation => relation == words.about(kind).relation)
@@ -111,7 +85,7 @@ test "each row offers its own task to rehearse, even after a flawless banquet" {
 
 test "a row's link is in view at any width, without scrolling sideways" {
   set_time_limit(2m)
-  tab = after_teapots([far_past])
+  tab = card_with([far_past])
   for width in [360, 600, 740, 760, 761, 770, 820, 900, 1000, 1061, 1280] {
     tab.resize(width, 900)
     (link, card) =

@@ -1,7 +1,8 @@
 import json
 import test_tabs { BrowserTab, css, open_tab, role, wait }
-import ../playing { is_at, layouts_of, perfect, put, rehearse, rehearsing, resumed, serve }
 import ../rules/diary { Diary }
+import ../playing { is_at, put, rehearse, serve }
+import ../testing/games { layouts_of, mixed, perfect, rehearsing, resumed }
 
 with test_tabs
 
@@ -76,7 +77,7 @@ test "a sliding piece starts at the end that was dealt, whichever that is" {
 test "the card has the five sketches, and each opens its verdict again" {
   set_time_limit(2m)
   tab = open_tab("/?rehearse=teapot")
-  rehearse(tab, :teapot, 1, [40, 0, 5, 10, 25, 50])
+  rehearse(tab, :teapot, 1, mixed)
   expect tab.texts(css(".earned")) == ["100", "96", "86", "50", "20"]
   expect points_so_far(tab) == tab.texts(css(".earned"))
   expect tab.texts(css(".tile .sight"))[..4] == ["Seen truly", "Seen truly", "Seen truly", "Close"]
@@ -251,7 +252,7 @@ test "with storage full, a rehearsal reaches its card, and the next has other ta
   if each(false, true) { tab.store(:local, "rehearsals", "garbage") }
   tab.set_storage_full(true)
   tab.visit("/?rehearse=corner")
-  rehearse(tab, :corner, 1, [40, 0, 5, 10, 25, 50])
+  rehearse(tab, :corner, 1, mixed)
   expect tab.texts(css(".earned")) == ["100", "96", "86", "50", "20"]
   expect tab.texts(role(:alert)) == ["This device couldn't save your rehearsal."]
   tab.click("Rehearse again")

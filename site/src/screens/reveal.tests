@@ -1,10 +1,9 @@
 import test_tabs { BoundingBox, BrowserTab, becomes_true, css, wait }
 import ../geometry/point { Point }
-import ../playing {
-  at_course, drawn_line, is_at, moves, obscured, perfect, put, rehearsing, resumed, serve,
-}
 import ../rules/figure { Kind }
 import ../rules/room
+import ../playing { drawn_line, is_at, obscured, put, serve }
+import ../testing/games { at_course, moves, perfect, rehearsing, resumed }
 
 with test_tabs
 

@@ -1,8 +1,9 @@
 import json
 import test_tabs { BrowserTab, css, open_blank_tab, open_tab, wait }
 import ../geometry/point { Point }
-import ../playing { is_at, moves, put, resumed, serve }
 import ../rules/ledger { Ledger }
+import ../playing { is_at, put, serve }
+import ../testing/games { moves, resumed }
 
 with test_tabs
 
