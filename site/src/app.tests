@@ -1,6 +1,6 @@
-import test_tabs { BrowserTab, css, open_tab, wait }
-import ./playing { serve }
+import test_tabs { css, open_tab }
 import ./testing/games { moves, perfect, rehearsing, resumed }
+import ./testing/steps { choose_by_keys, serve, tab_to }
 
 with test_tabs
 
@@ -25,44 +25,29 @@ test "a card that's taller than the window can be scrolled" {
   expect tab.bounding_box(css("h1")).y < 0.0
 }
 
-fn tab_to(tab: BrowserTab, target: Str) {
-  for _ in 0..20 {
-    if tab.is_focused(target) { return }
-    tab.press("tab")
-  }
-
-  panic("Tab never reaches {target}")
-}
-
-pub fn choose(tab: BrowserTab, target: Str) {
-  tab_to(tab, target)
-  wait(1s)  // A quicker press would be taken for a double one.
-  tab.press("enter")
-}
-
 test "all that a mouse can do, from the invitation to a challenge, can be done by keys" {
   set_time_limit(2m)
   tab = open_tab("/")
   tab.set_frame_rate(4)
-  choose(tab, "Lay today's banquet")
+  choose_by_keys(tab, "Lay today's banquet")
   for course in 0..8 {
     for key in ["right", "down"] { tab.press(key) }
     for target in ["The table", "Skip to the verdict", "Put it right", "Draw it again"] {
-      choose(tab, target)
+      choose_by_keys(tab, target)
     }
 
-    choose(tab, "Skip to the verdict")
-    choose(tab, if course < 7 { "Next course" } else { "See your card" })
+    choose_by_keys(tab, "Skip to the verdict")
+    choose_by_keys(tab, if course < 7 { "Next course" } else { "See your card" })
   }
 
   for target in [css(".tiles li:last-child button"), "Skip to the verdict", "See your card"] {
-    choose(tab, target)
+    choose_by_keys(tab, target)
   }
 
-  choose(tab, "Challenge a friend")
+  choose_by_keys(tab, "Challenge a friend")
   tab_to(tab, css(".letter"))
   expect tab.value(css(".letter")) == tab.copied()
-  choose(tab, "Another banquet")
+  choose_by_keys(tab, "Another banquet")
   expect tab.address() == "/?banquet=59"
 }
 
@@ -70,18 +55,18 @@ test "a rehearsal can be played by keys, from the invitation to another one" {
   set_time_limit(2m)
   tab = open_tab("/")
   tab.set_frame_rate(4)
-  choose(tab, "Rehearse the Sugar")
+  choose_by_keys(tab, "Rehearse the Sugar")
   for table in 0..6 {
     for key in ["right", "down"] { tab.press(key) }
-    for target in ["The table", "Skip to the verdict"] { choose(tab, target) }
-    choose(tab, if table < 5 { "Next table" } else { "See your card" })
+    for target in ["The table", "Skip to the verdict"] { choose_by_keys(tab, target) }
+    choose_by_keys(tab, if table < 5 { "Next table" } else { "See your card" })
   }
 
   for target in [css(".tiles li:last-child button"), "Skip to the verdict", "See your card"] {
-    choose(tab, target)
+    choose_by_keys(tab, target)
   }
 
-  choose(tab, "Rehearse again")
+  choose_by_keys(tab, "Rehearse again")
   expect tab.address() == "/?rehearse=sugar" and tab.is_focused("The table")
 }
 

@@ -2,33 +2,15 @@
 import json
 import random
 import test_tabs { BrowserTab, css, open_tab, role }
-import ./screens/forgetting { choose, forget_this, is_over, sit_down }
-import ./playing { obscured, position }
 import ./testing/games { answers, card_of_three, early_slips, finished, layouts_of, moves, resumed }
+import ./testing/reading { has_points, is_in_view, is_laying, is_over, obscured, position }
+import ./testing/steps { choose, forget_this, go_on, serve_and_go_on, serve_by_keys, sit_down }
 import ./words
 
 with test_tabs
 
 const banquet_warning = "This device couldn't save your banquet."
 const rehearsal_warning = "This device couldn't save your rehearsal."
-
-fn serve_and_go_on(tab: BrowserTab, place: Point) {
-  playing.serve(tab, place)
-  choose(tab, css(".onward"))
-}
-
-fn serve_by_keys(tab: BrowserTab) {
-  for key in ["right", "enter"] { tab.press(key) }
-  for target in ["Skip to the verdict", css(".onward")] { choose(tab, target) }
-}
-
-fn is_laying(tab: BrowserTab, name: Str) -> Bool {
-  tab.texts(css(".brief .eyebrow"))[0].starts_with("{name} · ") and tab.count(css(".playable")) == 1
-}
-
-fn has_points(tab: BrowserTab, points: Int) -> Bool {
-  tab.texts(css(".masthead b")) == ["{points} points"]
-}
 
 test "a tab that couldn't save a course saves it later, along with what another tab served" {
   set_time_limit(2m)
@@ -65,12 +47,12 @@ test "if two tabs served the same course, the placement that's saved stands" {
   set_time_limit(2m)
   (first, second) = (open_tab("/?banquet=1"), open_tab("/?banquet=1"))
   first.set_storage_full(true)
-  playing.serve(first, moves[0])
+  steps.serve(first, moves[0])
   expect has_points(first, 13)
   first.set_storage_full(false)
-  playing.serve(second, answers(1)[0])
+  steps.serve(second, answers(1)[0])
   choose(first, "Next course")
-  playing.serve(first, moves[1])
+  steps.serve(first, moves[1])
   expect has_points(first, 114)
   for tab in [first, second] {
     tab.reload()
@@ -99,13 +81,13 @@ test "with storage full, every later course and the card say so, and nothing has
   tab.set_storage_full(true)
   for course in 0..8 {
     expect tab.texts(role(:alert)) == (if course == 0 { [] } else { [banquet_warning] })
-    playing.serve(tab, answers(1)[course])
+    steps.serve(tab, answers(1)[course])
     expect obscured(tab, 390, 700) is none and not tab.is_visible("Dismiss")
-    choose(tab, css(".onward"))
+    go_on(tab)
   }
 
   expect tab.texts(css(".total")) == ["800 / 800"] and tab.texts(role(:alert)) == [banquet_warning]
-  expect forgetting.is_in_view(tab, role(:alert))
+  expect is_in_view(tab, role(:alert), 390, 700)
 }
 
 test "the warning goes once the save succeeds" {
@@ -114,7 +96,7 @@ test "the warning goes once the save succeeds" {
   tab.resize(390, 700)
   tab.set_storage_full(true)
   for course in 0..2 { serve_and_go_on(tab, answers(1)[course]) }
-  expect tab.is_visible(banquet_warning) and forgetting.is_in_view(tab, role(:alert))
+  expect tab.is_visible(banquet_warning) and is_in_view(tab, role(:alert), 390, 700)
   tab.set_storage_full(false)
   serve_and_go_on(tab, answers(1)[2])
   for _ in 0..2 {
@@ -129,7 +111,7 @@ test "a forgetting that couldn't be saved has its own sentence, and covers nothi
   tab.set_storage_full(true)
   forget_this(tab)
   expect tab.is_visible("That couldn't be saved, so banquet 1 may be back after a reload.")
-  expect tab.count(role(:alert)) == 0 and forgetting.is_in_view(tab, "Lay today's banquet")
+  expect tab.count(role(:alert)) == 0 and is_in_view(tab, "Lay today's banquet", 390, 700)
   choose(tab, "Lay today's banquet")
   expect is_laying(tab, "Course 1 of 8") and tab.count(role(:alert)) == 0
 }
@@ -252,9 +234,11 @@ test "nor does it matter if the tab missed the news, or if making room emptied o
   tab = resumed(1)
   tab.set_storage_full(true)
   serve_by_keys(tab)
+  go_on(tab)
   tab.set_storage_full(false)
   tab.store(:local, "ledger", news, is_heard: each(true, false))
   serve_by_keys(tab)
+  go_on(tab)
   kept = json.decode<Ledger>(tab.stored(:local, "ledger") else "")
   expect kept.served(1).size == 3 and kept.places(1)[0] == moves[0]
   expect kept.is_finished(2) == (news is some(text) and text != "garbage")

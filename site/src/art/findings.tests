@@ -1,8 +1,8 @@
 import test_tabs { css }
 import ../cast { Delegate }
 import ../rules/room
-import ../playing { serve }
 import ../testing/games { at_course }
+import ../testing/steps { serve }
 
 // A test can't read a pixel of an SVG, so it mixes the colors as the style sheets say to.
 const findings_styles: Str = embed "findings.css"

@@ -1,8 +1,8 @@
 import test_tabs { BrowserTab, css }
-import ../playing { drawn_line, is_at }
 import ../testing/games {
   after, card_with, layouts_of, perfect, pulled, rehearsal_card, rehearsing, resumed, slip,
 }
+import ../testing/reading { drawn_line, is_at, masthead }
 
 with test_tabs
 
@@ -33,8 +33,7 @@ test "a course can be seen again from the card, but not played again" {
 test "another banquet starts from nothing, and Back returns to the card" {
   tab = resumed(8)
   tab.click("Another banquet")
-  expect tab.texts(css(".masthead p")) == ["Banquet 9999 · 0 points"]
-    and tab.count(css(".playable")) == 1
+  expect masthead(tab) == "Banquet 9999 · 0 points" and tab.count(css(".playable")) == 1
   tab.back()
   expect tab.texts(css(".total")) == ["357 / 800"]
 }

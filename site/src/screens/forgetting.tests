@@ -1,28 +1,12 @@
 import json
 import test_tabs { BrowserTab, css, open_tab, role, wait }
-import ../app
 import ../rules/banquet { Banquet }
 import ../rules/ledger { Ledger }
-import ../playing { serve }
 import ../testing/games { card_of_three, early_slips, finished, opened, perfect, rehearsal_card }
+import ../testing/reading { is_in_view, is_over, masthead }
+import ../testing/steps { choose, choose_by_keys, forget_this, serve, sit_down }
 
 with test_tabs
-
-// A quicker press would be taken for a double one.
-pub fn choose(tab: BrowserTab, target: Str) {
-  wait(1s)
-  tab.click(target)
-}
-
-// Goes from the invitation to a banquet, without loading the page again.
-pub fn sit_down(tab: BrowserTab, number: Number) {
-  tab.type(css("#number"), "{number}")
-  choose(tab, "Sit down")
-}
-
-pub fn forget_this(tab: BrowserTab) {
-  for target in ["Forget this banquet", "Forget it"] { choose(tab, target) }
-}
 
 fn forget(tab: BrowserTab, number: Number) {
   tab.visit("/?banquet={number}")
@@ -33,10 +17,6 @@ const teapot = "Equally far from three points"
 const runner = "Parallel lines"
 const asked = "Forget banquet 1? You can't undo this, and you can't play it again."
 const told = "Banquet 1 is forgotten."
-
-pub fn is_over(tab: BrowserTab, banquets: Str) -> Bool {
-  tab.texts(css(".record h2")) == ["Your eye, over {banquets}"]
-}
 
 fn row(tab: BrowserTab, relation: Str) -> Text {
   tab.texts(css("tr", showing: relation))[0].replace("{relation} ", "").replace(" Rehearse", "")
@@ -107,7 +87,7 @@ test "the invitation tells of it until the player leaves or reloads" {
   way_out = each(none, some("Lay today's banquet"), some("Rehearse the Cake"))
   tab = card_of_three(1)
   forget_this(tab)
-  wait(10s)
+  wait(10s)  // A notice that faded by itself would be gone by now.
   expect tab.is_visible(told)
   if way_out is some(link) {
     choose(tab, link)
@@ -146,7 +126,7 @@ test "a banquet that's under way keeps its place and its friend, and counts once
       forget(tab, 1)
       tab.visit("/?banquet=4")
       expect tab.texts(css(".brief .eyebrow"))[0].starts_with("Course 3 of 8")
-      expect tab.texts(css(".masthead p")) == ["Banquet 4 · 200 points · 480 to beat"]
+      expect masthead(tab) == "Banquet 4 · 200 points · 480 to beat"
     }
 
     serve(tab, course.layout.answer)
@@ -215,36 +195,31 @@ test "with storage full, the invitation says each time that it couldn't be saved
   expect is_over(tab, "3 banquets")
 }
 
-pub fn is_in_view(tab: BrowserTab, target: Str) -> Bool {
-  box = tab.bounding_box(target)
-  0.0 <= box.x <= 390.0 - box.width and 0.0 <= box.y <= 700.0 - box.height
-}
-
 test "on a phone, the question shows with both its buttons, and so does the notice after it" {
   tab = card_of_three(1)
   tab.resize(390, 700)
   tab.set_storage_full(each(false, true))
   choose(tab, "Forget this banquet")
-  wait(1s)
-  for target in [css("dialog"), "Keep it", "Forget it"] { expect is_in_view(tab, target) }
+  wait(1s)  // The dialog is measured once it has finished opening.
+  for target in [css("dialog"), "Keep it", "Forget it"] { expect is_in_view(tab, target, 390, 700) }
   expect tab.is_visible(asked) and tab.is_focused("Keep it")
   expect not tab.overflows_horizontally(css("dialog"))
   expect not tab.overflows_horizontally(css("html"))
   expect not tab.overflows_horizontally(css(".results"))
   choose(tab, "Forget it")
-  expect is_in_view(tab, css(".brief .alert"))
+  expect is_in_view(tab, css(".brief .alert"), 390, 700)
 }
 
 test "by keys, Enter twice keeps the banquet, and it takes a Tab to forget it" {
   tab = card_of_three(1)
   tab.resize(390, 700)
-  app.choose(tab, "Forget this banquet")
+  choose_by_keys(tab, "Forget this banquet")
   expect tab.is_visible(asked)
-  wait(each(0s, 1s))
+  wait(each(0s, 1s))  // The second Enter may be half of a double press, or one of its own.
   tab.press("enter")
   expect not tab.is_visible(asked) and is_over(tab, "3 banquets")
   expect tab.is_focused("Forget this banquet")
-  for target in ["Forget this banquet", "Forget it"] { app.choose(tab, target) }
+  for target in ["Forget this banquet", "Forget it"] { choose_by_keys(tab, target) }
   expect tab.is_focused(css("p", text: told))
   tab.press("tab")
   expect tab.is_focused("Lay today's banquet")

@@ -1,8 +1,8 @@
 import random
-import test_tabs { BrowserTab, css, open_tab, role }
-import ../geometry/point { Point }
-import ../playing { serve }
+import test_tabs { css, open_tab, role }
 import ../testing/games { answers, resumed, slip, with_slips }
+import ../testing/reading { masthead }
+import ../testing/steps { finish, nudge_and_serve }
 
 with test_tabs
 
@@ -25,10 +25,10 @@ test "the card says who won, and shows the friend's points for each course" {
 
 test "the total to beat shows during play, and is left behind with the banquet" {
   tab = resumed(8, address: "/?banquet=3&friend=10-20-30-40-50-60-70-80")
-  expect tab.texts(css(".masthead p")) == ["Banquet 3 · 0 points · 360 to beat"]
+  expect masthead(tab) == "Banquet 3 · 0 points · 360 to beat"
   tab.visit("/?banquet=1&friend=10-20-30-40-50-60-70-80")
   tab.click("Another banquet")
-  expect tab.texts(css(".masthead p")) == ["Banquet 9999 · 0 points"]
+  expect masthead(tab) == "Banquet 9999 · 0 points"
 }
 
 // A browser won't copy for a page that isn't on https.
@@ -40,15 +40,6 @@ test "the challenge's text can be reached by keyboard, to be copied by hand" {
 }
 
 const first_link = "/?banquet=1&friend=88-45-100-7-63-92-14-71"
-
-fn masthead(tab: BrowserTab) -> Text { tab.texts(css(".masthead p"))[0] }
-
-fn finish(tab: BrowserTab, places: [Point]) {
-  for course, place in places {
-    serve(tab, place)
-    tab.click(if course < 7 { "Next course" } else { "See your card" })
-  }
-}
 
 test "a friend's points outlast the link, until a later valid challenge replaces them" {
   set_time_limit(2m)
@@ -96,7 +87,7 @@ test "in two tabs, each banquet keeps its latest challenge, and only serving tou
     (tab, number, step) = (tabs[rng.below(2)], 1 + rng.below(2), Step.all[rng.below(4)])
     before = tab.stored(:local, "ledger")
     match step {
-      :serve => for key in ["right", "enter"] { tab.press(key) }
+      :serve => nudge_and_serve(tab)
       :visit => tab.visit("/?banquet={number}")
       :damaged => tab.visit("/?banquet={number}&friend=1-2-3-4-5-6-7-101")
       :challenge => {
@@ -119,7 +110,7 @@ test "a challenge in a tab that missed the news loses no placement, and no other
   tab = resumed(1, address: "/?banquet=1&friend=1-1-1-1-1-1-1-1")
   tab.click("A Table Without a Head")
   other = open_tab("/?banquet=2&friend=2-2-2-2-2-2-2-2")
-  for key in ["right", "enter"] { other.press(key) }
+  nudge_and_serve(other)
   tab.store(:local, "ledger", "newer", is_heard: false)
   tab.back()
   expect tab.stored(:local, "ledger") == "newer"

@@ -1,7 +1,8 @@
 import test_tabs { becomes_true, css, open_tab, role, wait }
 import ../rules/room
-import ../playing { put }
 import ../testing/games { rehearsing }
+import ../testing/reading { masthead, points_so_far }
+import ../testing/steps { nudge_and_serve, put }
 
 with test_tabs
 
@@ -35,7 +36,7 @@ test "a banquet can be chosen by its number, but only one that exists" {
 
   tab.type(css("#number"), "9999")
   tab.click("Sit down")
-  expect tab.texts(css(".masthead p")) == ["Banquet 9999 · 0 points"]
+  expect masthead(tab) == "Banquet 9999 · 0 points"
 }
 
 test "a link to a banquet that doesn't exist says so" {
@@ -70,13 +71,13 @@ test "a rehearsal is still there after a banquet's course and another task's war
   tab.click("A Table Without a Head")
   for way_in in ["Lay today's banquet", "Rehearse the Cloth"] {
     tab.click(way_in)
-    for key in ["right", "enter"] { tab.press(key) }
+    nudge_and_serve(tab)
     tab.click("A Table Without a Head")
   }
 
   tab.click("Rehearse the Candle")
   expect tab.texts(css(".brief .eyebrow")) == ["Table 2 of 5 · A right angle"]
-  expect tab.texts(css(".masthead li:not(.unserved)")) == ["100"]
+  expect points_so_far(tab) == ["100"]
 }
 
 test "the notice of an unknown task is in view on a phone, and so is today's banquet" {

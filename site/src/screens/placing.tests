@@ -1,7 +1,8 @@
-import test_tabs { BrowserTab, css, open_blank_tab, open_tab, wait }
+import test_tabs { BrowserTab, css, open_blank_tab, open_tab }
 import ../rules/figure { Kind }
-import ../playing { is_at, position, put }
 import ../testing/games { at_course, layouts_of, resumed }
+import ../testing/reading { is_at, position }
+import ../testing/steps { go_on, put }
 
 with test_tabs
 
@@ -188,8 +189,7 @@ test "only a warm-up measures before it's served, and none marks the answer or t
       tab.press(key)
     }
 
-    wait(1s)
-    tab.click(css(".onward"))
+    go_on(tab)
   }
 
   expect tab.is_visible("Rehearse again")

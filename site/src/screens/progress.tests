@@ -4,8 +4,9 @@ import ../geometry/point { Point }
 import ../rules/diary { Diary }
 import ../rules/figure { Kind }
 import ../rules/ledger { Placement }
-import ../playing { rehearse, serve }
 import ../testing/games { card_with, layouts_of, mixed, perfect, rehearsal_card, slip, with_saved }
+import ../testing/reading { is_over }
+import ../testing/steps { rehearse, serve }
 
 with test_tabs
 
@@ -83,7 +84,7 @@ test "the card gives the record's average, and the banquet and the record stay a
   expect tab.is_visible("At banquets you average 2.")
   tab.visit("/?banquet=1")
   expect tab.texts(css(".total")) == ["702 / 800"] and tab.screen() == before
-  expect tab.texts(css(".record h2")) == ["Your eye, over 1 banquet"]
+  expect is_over(tab, "1 banquet")
   expect tab.texts(css("tr", showing: "three points"))
     == ["Equally far from three points 2 0 of 1 0 of 1 Too wild to tell Rehearse"]
 }

@@ -1,9 +1,11 @@
 import json
-import test_tabs { css, in_row, wait }
+import test_tabs { css, in_row }
 import ../rules/banquet { Banquet }
 import ../rules/figure { Kind }
 import ../rules/ledger { Ledger }
 import ../testing/games { answers, card_with, finished, opened, play, resumed, slip }
+import ../testing/reading { is_over }
+import ../testing/steps { choose }
 
 with test_tabs
 
@@ -29,7 +31,7 @@ test "a second banquet is averaged in" {
   var book = json.decode<Ledger>(tab.stored(:local, "ledger") else "")
   play(edit book, 2, answers(2))
   tab.store(:local, "ledger", json.encode(book))
-  expect tab.texts(css(".record h2")) == ["Your eye, over 2 banquets"]
+  expect is_over(tab, "2 banquets")
   expect tab.texts(css("tr", showing: "Parallel"))
     == ["Parallel lines 57 1 of 2 1 of 2 50% Rehearse"]
 }
@@ -65,8 +67,7 @@ test "by pull, a row that's too wild to tell sorts as lower than even -100%" {
   tab.click("Pull to the middle")
   rising = tab.texts(css(".record tbody tr > :nth-child(5)"))
   expect rising[..3] == ["Too wild to tell", "-100%", "0%"]
-  wait(1s)
-  tab.click("Pull to the middle")
+  choose(tab, "Pull to the middle")
   expect tab.texts(css(".record tbody tr > :nth-child(5)")) == rising.reversed()
 }
 

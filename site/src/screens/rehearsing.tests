@@ -1,16 +1,11 @@
 import json
-import test_tabs { BrowserTab, css, open_tab, role, wait }
+import test_tabs { css, open_tab, role, wait }
 import ../rules/diary { Diary }
-import ../playing { is_at, put, rehearse, serve }
 import ../testing/games { layouts_of, mixed, perfect, rehearsing, resumed }
+import ../testing/reading { has_points, is_at, is_laying, masthead, points_so_far }
+import ../testing/steps { choose, go_on, nudge_and_serve, put, rehearse, serve, serve_by_keys }
 
 with test_tabs
-
-fn points_so_far(tab: BrowserTab) -> List<Text> { tab.texts(css(".masthead li:not(.unserved)")) }
-
-fn is_at_table(tab: BrowserTab, name: Str) -> Bool {
-  tab.texts(css(".brief .eyebrow"))[0].starts_with("{name} · ") and tab.count(css(".playable")) == 1
-}
 
 test "each of the eight names opens its own warm-up, with the piece at its start" {
   (word, title) = each(
@@ -24,9 +19,8 @@ test "each of the eight names opens its own warm-up, with the piece at its start
     ("border", "The Border"),
   )
   tab = open_tab("/?rehearse={word}")
-  expect tab.texts(css("h1")) == [title] and is_at_table(tab, "Warm-up")
-  expect tab.texts(css(".masthead p")) == ["Rehearsal"]
-    and tab.count(css(".masthead .unserved")) == 5
+  expect tab.texts(css("h1")) == [title] and is_laying(tab, "Warm-up")
+  expect masthead(tab) == "Rehearsal" and tab.count(css(".masthead .unserved")) == 5
 }
 
 test "any other name shows the invitation, and says so" {
@@ -38,7 +32,7 @@ test "any other name shows the invitation, and says so" {
 test "an address that names a banquet ignores the rehearsal" {
   word = each("cake", "soup")
   tab = open_tab("/?banquet=1&rehearse={word}")
-  expect tab.texts(css(".masthead p")) == ["Banquet 1 · 0 points"] and tab.count(role(:alert)) == 0
+  expect masthead(tab) == "Banquet 1 · 0 points" and tab.count(role(:alert)) == 0
   tab.visit("/?rehearse={word}&banquet=0")
   expect tab.texts(role(:alert)) == ["That link's banquet doesn't exist. They run from 1 to 9999."]
 }
@@ -47,7 +41,7 @@ test "the warm-up has a construction and a verdict, but no points" {
   tab = open_tab("/?rehearse=teapot")
   put(tab, layouts_of(:teapot, 1)[0].middle)
   tab.click("Pour the tea")
-  wait(1s)
+  wait(1s)  // The first arc is being drawn by now.
   expect tab.count(css(".compass")) == 1
   tab.click("Skip to the verdict")
   expect tab.texts(css(".sight")) == ["Taken for the middle"] and tab.count(css(".outcry")) == 1
@@ -57,7 +51,7 @@ test "the warm-up has a construction and a verdict, but no points" {
 
 test "a table's points reach the masthead with its verdict" {
   tab = rehearsing(:teapot, [[30, 5]])
-  expect is_at_table(tab, "Table 2 of 5")
+  expect is_laying(tab, "Table 2 of 5")
     and tab.count(css(".masthead li:nth-child(2)[aria-current]")) == 1
   put(tab, rehearsal.missed_by(layouts_of(:teapot, 1)[2], 25))
   tab.press("enter")
@@ -97,35 +91,27 @@ test "a reload keeps the place, and only a way in leaves the card for a new rehe
   set_time_limit(2m)
   tab = rehearsing(:cake, [perfect[..5]])
   tab.reload()
-  expect is_at_table(tab, "Table 5 of 5")
+  expect is_laying(tab, "Table 5 of 5")
   put(tab, rehearsal.missed_by(layouts_of(:cake, 1)[5], 10))
   tab.press("enter")
   tab.reload()
   expect tab.texts(css(".earned")) == ["100", "100", "100", "100", "86"]
-  expect is_at_table(open_tab("/?rehearse=cake"), "Warm-up")
+  expect is_laying(open_tab("/?rehearse=cake"), "Warm-up")
   tab.click("Rehearse again")
-  expect is_at_table(tab, "Warm-up") and points_so_far(tab).is_empty()
+  expect is_laying(tab, "Warm-up") and points_so_far(tab).is_empty()
   tab.reload()
   serve(tab, layouts_of(:cake, 2)[0].answer)
   expect tab.texts(css(".miss")) == ["0 cm from the fair spot"]
   tab.back()
   expect tab.texts(css(".earned")) == ["100", "100", "100", "100", "86"]
   tab.click("Rehearse again")
-  expect is_at_table(tab, "Table 1 of 5")
+  expect is_laying(tab, "Table 1 of 5")
 }
 
 test "the number of a card that this browser hasn't earned is ignored" {
   tab = rehearsing(:cake, [perfect, [0, 5]])
   tab.visit("/?rehearse=cake&card={each("0", "2", "3", "tea", "99999999999999999999")}")
-  expect is_at_table(tab, "Table 2 of 5") and points_so_far(tab) == ["96"]
-}
-
-// Moves the piece a step, serves it, and skips to its verdict.
-fn serve_by_keys(tab: BrowserTab) {
-  for key in ["right", "enter"] { tab.press(key) }
-  wait(1s)
-  tab.click("Skip to the verdict")
-  wait(1s)
+  expect is_laying(tab, "Table 2 of 5") and points_so_far(tab) == ["96"]
 }
 
 test "a table is served once, whether or not the other tab has heard of it" {
@@ -140,7 +126,7 @@ test "a table is served once, whether or not the other tab has heard of it" {
   serve(first, layout.answer)
   if is_heard {
     second.press("enter")
-    expect is_at_table(second, "Table 2 of 5") and second.is_disabled("Pin the ribbon")
+    expect is_laying(second, "Table 2 of 5") and second.is_disabled("Pin the ribbon")
   } else {
     second.store(:local, "rehearsals", first.stored(:local, "rehearsals"), is_heard: false)
     serve(second, layout.middle)
@@ -154,10 +140,9 @@ test "a tab whose rehearsal is finished in another shows its card, and keeps to 
   first = rehearsing(:cake, [perfect[..5]])
   second = open_tab("/?rehearse=cake")
   serve_by_keys(first)
-  first.click("See your card")
+  choose(first, "See your card")
   earned = first.texts(css(".earned"))
-  wait(1s)
-  first.click("Rehearse again")
+  choose(first, "Rehearse again")
   serve_by_keys(first)
   expect earned.size == 5 and second.texts(css(".earned")) == earned
   second.reload()
@@ -183,7 +168,7 @@ test "whichever tab serves whatever, one placement is saved and nothing else is 
     tab.visit(
       if turn == :banquet { "/?banquet=1" } else { "/?rehearse={turn.name}&friend=9-9-9-9-9-9-9-9" }
     )
-    for key in ["right", "enter"] { tab.press(key) }
+    nudge_and_serve(tab)
     expect (tab.stored(:local, "ledger") == ledger) == (turn != :banquet)
     expect tab.stored(:local, "friend/1") == "1-2-3-4-5-6-7-8"
     now = json.decode<Diary>(tab.stored(:local, "rehearsals") else json.encode(Diary()))
@@ -207,15 +192,15 @@ test "damaged rehearsals are told of until a table is served, and leave the banq
     expect tab.count(role(:alert)) == 0
   }
 
-  expect tab.texts(css(".masthead b")) == ["27 points"]
+  expect has_points(tab, 27)
   for address in ["/?rehearse=sugar&card=1", "/?rehearse=cake"] {
     tab.visit(address)
-    expect tab.texts(role(:alert)) == [unreadable] and is_at_table(tab, "Warm-up")
+    expect tab.texts(role(:alert)) == [unreadable] and is_laying(tab, "Warm-up")
     expect tab.stored(:local, "rehearsals") == "garbage"
   }
 
   serve_by_keys(tab)
-  tab.click("Next table")
+  choose(tab, "Next table")
   expect tab.count(role(:alert)) == 0 and tab.stored(:local, "rehearsals.unread") == "garbage"
 }
 
@@ -227,7 +212,7 @@ test "a damaged ledger is neither mentioned nor touched by a rehearsal" {
   for table in 0..6 {
     expect tab.count(role(:alert)) == 0
     serve_by_keys(tab)
-    tab.click(css(".onward"))
+    go_on(tab)
   }
 
   tab.click("Back to the invitation")
@@ -239,9 +224,9 @@ test "a damaged ledger is neither mentioned nor touched by a rehearsal" {
 test "a tab that has its rehearsals goes on with them, unless another starts afresh" {
   tab = rehearsing(:cake, [perfect, perfect, [0, 5]])
   tab.store(:local, "rehearsals", "garbage")
-  expect is_at_table(tab, "Table 2 of 5") and tab.count(role(:alert)) == 0
+  expect is_laying(tab, "Table 2 of 5") and tab.count(role(:alert)) == 0
   serve_by_keys(open_tab("/?rehearse=cake"))
-  expect is_at_table(tab, "Table 1 of 5")
+  expect is_laying(tab, "Table 1 of 5")
   serve_by_keys(tab)
   expect points_so_far(tab).size == 1
 }

@@ -2,8 +2,9 @@ import test_tabs { BoundingBox, BrowserTab, becomes_true, css, wait }
 import ../geometry/point { Point }
 import ../rules/figure { Kind }
 import ../rules/room
-import ../playing { drawn_line, is_at, obscured, put, serve }
 import ../testing/games { at_course, moves, perfect, rehearsing, resumed }
+import ../testing/reading { drawn_line, has_points, is_at, obscured }
+import ../testing/steps { choose, nudge_and_serve, put, serve, serve_by_keys }
 
 with test_tabs
 
@@ -142,16 +143,16 @@ fn pouring() -> BrowserTab {
 test "the construction draws itself stroke by stroke, and only then does anyone object" {
   tab = pouring()
   expect tab.count(css(".stroke")) == 0
-  wait(1s)
+  wait(1s)  // The first arc is being drawn by now.
   expect tab.count(css(".stroke")) == 1 and tab.count(css(".compass")) == 1
   expect tab.has_text(css(".stages [aria-current=step]"), "Equal arcs from two chairs")
   expect tab.count(css(".guest.furious")) == 0 and tab.count(css(".stage > svg .fair")) == 0
-  expect tab.texts(css(".masthead b")) == ["13 points"]
+  expect has_points(tab, 13)
   expect becomes_true(3s, () => tab.count(css(".straightedge")) == 1)
   expect becomes_true(9s, () => tab.is_visible("Next course"))
   expect tab.count(css(".stroke")) == 7 and tab.count(css(".ruled")) == 2
   expect tab.count(css(".guest.furious")) == 1 and tab.count(css(".compass")) == 0
-  expect tab.texts(css(".masthead b")) == ["27 points"]
+  expect has_points(tab, 27)
 }
 
 test "drawing it again starts from a blank table, with the piece where the player left it" {
@@ -216,8 +217,7 @@ test "a phone on its side shows all of the verdict on banquet 1's tea" {
   tab = resumed(0)
   tab.resize(width, height)
   serve(tab, moves[0])
-  wait(1s)
-  tab.click("Next course")
+  choose(tab, "Next course")
   serve(tab, moves[1])
   expect tab.texts(css(".points")) == ["14 / 100"]
   expect tab.texts(css(".sight")) == ["Taken for the middle"] and tab.count(css(".guest")) == 3
@@ -250,8 +250,7 @@ test "every task's verdict is in full view either way up, whoever objects, and s
   tab.visit("/?banquet=9999&friend=99-99-99-99-99-99-99-99")  // This is as long as a masthead gets.
   tab.set_frame_rate(4)
   tab.set_storage_full(each(false, true))
-  for key in ["right", "enter"] { tab.press(key) }
-  tab.click("Skip to the verdict")
+  serve_by_keys(tab)
   for is_opposed in [true, false] {
     expect tab.is_visible("All the delegates") != is_opposed
     expect_full_view(tab, upright + sideways)
@@ -266,12 +265,11 @@ test "so is the verdict of every task's warm-up, and of a table that counts" {
   tab.set_reduced_motion(true)
   tab.set_storage_full(each(false, true))
   for table in 0..2 {
-    for key in ["right", "enter"] { tab.press(key) }
+    nudge_and_serve(tab)
     expect tab.count(css(".points")) == table and tab.count(css(".outcry")) == 1
     expect obscured(tab, 390, 700) is none
     expect_full_view(tab, [(667, 330), (844, 340), (390, 700)])
-    wait(1s)
-    tab.click("Next table")
+    choose(tab, "Next table")
   }
 }
 
@@ -281,8 +279,7 @@ test "with storage full, nothing covers the button that goes on from a rehearsal
   tab.set_storage_full(true)
   serve(tab, room.center)
   expect obscured(tab, 390, 700) is none and not tab.is_visible("Dismiss")
-  wait(1s)
-  tab.click("See your card")
+  choose(tab, "See your card")
   expect tab.is_visible("This device couldn't save your rehearsal.")
 }
 
@@ -328,7 +325,7 @@ fn are_words_crossed(tab: BrowserTab) -> Bool {
 test "banquet 8's cake and border keep their lines off the masthead and the legend" {
   tab = at_course(8, each(Kind.cake, Kind.border))
   serve(tab, room.center)
-  wait(1s)
+  wait(1s)  // The camera has come back in by now.
   expect not are_words_crossed(tab)
 }
 
@@ -336,10 +333,10 @@ test "no task's lines cross those words in any shape of window, while they're dr
   set_time_limit(2m)
   tab = at_course(8, Kind.all[each(0..Kind.all.size)])
   tab.set_frame_rate(10)
-  for key in ["right", "enter"] { tab.press(key) }
+  nudge_and_serve(tab)
   expect becomes_true(12s, () => tab.count(css(".stage > svg .fair")) == 1)
   expect tab.is_visible("Skip to the verdict") and not are_words_crossed(tab)
-  wait(2s)
+  wait(2s)  // The drawing ends, and the camera comes back in.
   for (width, height) in [(1920, 1080), (390, 700), (844, 390), (667, 330), (568, 320)] {
     tab.resize(width, height)
     expect tab.is_visible(css(".legend")) and not are_words_crossed(tab)

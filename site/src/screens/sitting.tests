@@ -1,9 +1,10 @@
 import json
-import test_tabs { BrowserTab, css, open_blank_tab, open_tab, wait }
+import test_tabs { BrowserTab, css, open_blank_tab, open_tab }
 import ../geometry/point { Point }
 import ../rules/ledger { Ledger }
-import ../playing { is_at, put, serve }
 import ../testing/games { moves, resumed }
+import ../testing/reading { has_points, is_at, points_so_far }
+import ../testing/steps { choose, nudge_and_serve, put, serve }
 
 with test_tabs
 
@@ -28,7 +29,7 @@ test "reloading during a construction doesn't buy a second try" {
   tab.click("Pour the tea")
   tab.reload()
   expect tab.texts(css("h1")) == ["The Cloth"]
-  expect tab.texts(css(".masthead li:not(.unserved)")) == ["13", "14"]
+  expect points_so_far(tab) == ["13", "14"]
 }
 
 test "two tabs share a banquet, and a half-made move doesn't leak into the next course" {
@@ -59,7 +60,7 @@ test "whichever tab serves at whichever banquet, one placement is saved and no o
     tab = if is_first { first } else { second }
     before = json.decode<Ledger>(tab.stored(:local, "ledger") else "")
     tab.visit("/?banquet={number}")
-    for key in ["right", "enter"] { tab.press(key) }
+    nudge_and_serve(tab)
     after = json.decode<Ledger>(tab.stored(:local, "ledger") else "")
     for other in 1..=3 {
       (kept, now) = (before.served(other), after.served(other))
@@ -77,7 +78,7 @@ test "the game goes on when nothing can be saved" {
     tab.click("Next course")
   }
 
-  expect tab.texts(css(".masthead b")) == ["27 points"]
+  expect has_points(tab, 27)
 }
 
 test "a ledger that can't be read is treated as empty" {
@@ -103,7 +104,7 @@ test "a player is told that her saves can't be read, until she serves a course" 
     expect tab.is_visible(unreadable) and tab.stored(:local, "ledger") == "garbage"
   }
 
-  for key in ["right", "enter"] { tab.press(key) }
+  nudge_and_serve(tab)
   expect not tab.is_visible(unreadable) and tab.stored(:local, "ledger.unread") == "garbage"
   for address in ["/?banquet=1", "/"] {
     tab.visit(address)
@@ -136,10 +137,9 @@ test "the notice goes once a course is served, even if that can't be saved" {
   tab.set_storage_full(true)
   tab.visit("/?banquet=1")
   expect tab.is_visible(unreadable)
-  for key in ["right", "enter"] { tab.press(key) }
+  nudge_and_serve(tab)
   for target in ["Skip to the verdict", "Next course", "A Table Without a Head"] {
-    wait(1s)
-    tab.click(target)
+    choose(tab, target)
     expect not tab.is_visible(unreadable)
   }
 }
@@ -156,6 +156,6 @@ test "a tab that still has the games doesn't say that they're gone, and saves th
   tab = resumed(2)
   tab.store(:local, "ledger", "garbage")
   expect not tab.is_visible(unreadable)
-  for key in ["right", "enter"] { tab.press(key) }
+  nudge_and_serve(tab)
   expect json.decode<Ledger>(tab.stored(:local, "ledger") else "").served(1).size == 3
 }

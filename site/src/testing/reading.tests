@@ -1,15 +1,31 @@
-// Steps that the page tests share.
-import test_tabs { BrowserTab, css, wait }
-import ./geometry/point { Point }
-import ./geometry/segment { Segment }
-import ./rules/figure { Kind }
-import ./rules/rehearsal
-import ./testing/games { layouts_of }
+// What a player sees, for the page tests.
+import test_tabs { BoundingBox, BrowserTab, css }
+import ../geometry/point { Point }
+import ../geometry/segment { Segment }
 
-pub fn put(tab: BrowserTab, place: Point) {
-  tab.point_at(css(".playable"), place.x, place.y)
-  tab.pointer_down()
-  tab.pointer_up()
+// Whether a piece is waiting to be served at the table of this name, such as "Course 2 of 8".
+pub fn is_laying(tab: BrowserTab, name: Str) -> Bool {
+  tab.texts(css(".brief .eyebrow"))[0].starts_with("{name} · ") and tab.count(css(".playable")) == 1
+}
+
+// The figures in the masthead's circles.
+pub fn points_so_far(tab: BrowserTab) -> List<Text> {
+  tab.texts(css(".masthead li:not(.unserved)"))
+}
+
+// The words at the masthead's end, such as "Banquet 1 · 0 points".
+pub fn masthead(tab: BrowserTab) -> Text {
+  [words] = tab.texts(css(".masthead p")) else panic("there's one masthead")
+  words
+}
+
+pub fn has_points(tab: BrowserTab, points: Int) -> Bool {
+  tab.texts(css(".masthead b")) == ["{points} points"]
+}
+
+// Whether the record covers this many, such as "2 banquets".
+pub fn is_over(tab: BrowserTab, banquets: Str) -> Bool {
+  tab.texts(css(".record h2")) == ["Your eye, over {banquets}"]
 }
 
 // Where the element's transform, which begins "translate(X Y)", has put it.
@@ -31,20 +47,16 @@ pub fn drawn_line(tab: BrowserTab, selector: Str) -> Segment {
   Segment { from: Point { x: x1, y: y1 }, to: Point { x: x2, y: y2 } }
 }
 
-// Plays a whole rehearsal to its card, missing by these distances.
-pub fn rehearse(tab: BrowserTab, kind: Kind, number: Int, misses: [Int]) {
-  for table, layout in layouts_of(kind, number) {
-    serve(tab, rehearsal.missed_by(layout, misses[table]))
-    wait(1s)  // A quicker press would be taken for a double one.
-    tab.click(if table < 5 { "Next table" } else { "See your card" })
-  }
+fn fits(box: BoundingBox, width: Int, height: Int) -> Bool {
+  0.0 <= box.x
+    and box.x + box.width <= F64(width)
+    and 0.0 <= box.y
+    and box.y + box.height <= F64(height)
 }
 
-// Serves a course, and goes straight to its verdict.
-pub fn serve(tab: BrowserTab, place: Point) {
-  put(tab, place)
-  tab.press("enter")
-  tab.click("Skip to the verdict")
+// Whether all of the target is inside a window of this size.
+pub fn is_in_view(tab: BrowserTab, target: Str, width: Int, height: Int) -> Bool {
+  fits(tab.bounding_box(target), width, height)
 }
 
 // Names a part of the verdict that's out of the window, or that another part covers.
@@ -59,9 +71,7 @@ pub fn obscured(tab: BrowserTab, width: Int, height: Int) -> Text? {
   }
 
   for i, box in boxes {
-    is_across = box.x >= 0.0 and box.x + box.width <= F64(width)
-    is_down = box.y >= 0.0 and box.y + box.height <= F64(height)
-    if not (is_across and is_down) { return "{parts[i]} is out of view" }
+    if not fits(box, width, height) { return "{parts[i]} is out of view" }
     if boxes[..i].find_where(other => other.overlaps(box)) is some(under) {
       return "{parts[i]} covers {parts[under]}"
     }
