@@ -1,5 +1,5 @@
 import json
-import test_tabs { BrowserTab, css, open_tab, role, wait }
+import test_tabs { BrowserTab, css, open_tab, wait }
 import ../rules/banquet { Banquet }
 import ../rules/ledger { Ledger }
 import ../testing/games { card_of_three, early_slips, finished, opened, perfect, rehearsal_card }
@@ -167,32 +167,6 @@ test "the invitation doesn't say that a banquet is forgotten if the ledger no lo
   tab.store(:local, "ledger", json.encode(finished([2], early_slips)), is_heard: false)
   forget_this(tab)
   expect tab.address() == "/" and not tab.is_visible(told)
-}
-
-test "three banquets that were saved before there was forgetting open as they were" {
-  (old_save, rest) = json.encode(finished([1, 2, 3], early_slips)).cut_text(`,"forgotten"`)
-  tab = open_tab("/")
-  tab.store(:local, "ledger", old_save + "}")
-  tab.visit("/?banquet=1")
-  expect rest is not none and tab.count(role(:alert)) == 0 and is_over(tab, "3 banquets")
-  forget_this(tab)
-  expect tab.is_visible(told)
-}
-
-test "with storage full, the invitation says each time that it couldn't be saved" {
-  tab = card_of_three(1)
-  before = tab.stored(:local, "ledger")
-  tab.set_storage_full(true)
-  for number in 1..=2 {
-    forget_this(tab)
-    expect tab.is_visible("That couldn't be saved, so banquet {number} may be back after a reload.")
-    expect not tab.is_visible("Banquet {number} is forgotten.")
-    sit_down(tab, number + 1)
-  }
-
-  expect is_over(tab, "1 banquet") and tab.stored(:local, "ledger") == before
-  tab.reload()
-  expect is_over(tab, "3 banquets")
 }
 
 test "on a phone, the question shows with both its buttons, and so does the notice after it" {

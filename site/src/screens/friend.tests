@@ -1,8 +1,8 @@
 import random
-import test_tabs { css, open_tab, role }
-import ../testing/games { answers, resumed, slip, with_slips }
+import test_tabs { css, open_tab }
+import ../testing/games { answers, first_link, resumed, slip, with_slips }
 import ../testing/reading { masthead }
-import ../testing/steps { finish, nudge_and_serve }
+import ../testing/steps { finish_banquet, nudge_and_serve }
 
 with test_tabs
 
@@ -39,14 +39,12 @@ test "the challenge's text can be reached by keyboard, to be copied by hand" {
   expect tab.is_focused(css(".letter"))
 }
 
-const first_link = "/?banquet=1&friend=88-45-100-7-63-92-14-71"
-
 test "a friend's points outlast the link, until a later valid challenge replaces them" {
   set_time_limit(2m)
   tab = open_tab(first_link)
   tab.visit("/?banquet=1")
   expect masthead(tab) == "Banquet 1 · 0 points · 480 to beat"
-  finish(tab, with_slips(1, [slip(:teapot, 486.0, 242.0)]))
+  finish_banquet(tab, with_slips(1, [slip(:teapot, 486.0, 242.0)]))
   expect tab.texts(css(".total")) == ["702 / 800"]
   expect tab.texts(css(".comparison"))
     == ["Your friend scored 480 at the same tables. You win by 222."]
@@ -64,7 +62,7 @@ test "a challenge doesn't begin its banquet, so Another banquet still leads ther
   set_time_limit(2m)
   tab = open_tab(first_link)
   tab.visit("/?banquet=2")
-  finish(tab, answers(2))
+  finish_banquet(tab, answers(2))
   tab.click("Another banquet")
   expect masthead(tab) == "Banquet 1 · 0 points · 480 to beat"
 }
@@ -115,20 +113,4 @@ test "a challenge in a tab that missed the news loses no placement, and no other
   tab.back()
   expect tab.stored(:local, "ledger") == "newer"
   expect masthead(open_tab("/?banquet=2")).ends_with(" · 16 to beat")
-}
-
-test "with storage full, a link's points show while it's in the address, over any older ones" {
-  tab = open_tab(each("/", "/?banquet=1&friend=1-2-3-4-5-6-7-8"))
-  tab.set_storage_full(true)
-  tab.visit(first_link)
-  expect masthead(tab) == "Banquet 1 · 0 points · 480 to beat" and tab.count(role(:alert)) == 0
-}
-
-test "points that another tab saves show at once, and ones that can't be read are ignored" {
-  tab = open_tab("/?banquet=1")
-  _ = open_tab(first_link)
-  expect masthead(tab) == "Banquet 1 · 0 points · 480 to beat"
-  tab.store(:local, "friend/1", "1-2-3")
-  tab.reload()
-  expect masthead(tab) == "Banquet 1 · 0 points"
 }

@@ -6,7 +6,7 @@ import ../rules/figure { Kind }
 import ../rules/ledger { Placement }
 import ../testing/games { card_with, layouts_of, mixed, perfect, rehearsal_card, slip, with_saved }
 import ../testing/reading { is_over }
-import ../testing/steps { rehearse, serve }
+import ../testing/steps { finish_rehearsal, serve }
 
 with test_tabs
 
@@ -18,7 +18,7 @@ test "a first rehearsal has its own average alone, and a better second one is a 
   expect tab.texts(css(".total")) == ["Average 70"] and history(tab) == ["70"]
   expect not tab.is_visible("A new best.") and not tab.has_text(css("main"), "At banquets")
   tab.click("Rehearse again")
-  rehearse(tab, :teapot, 2, perfect)
+  finish_rehearsal(tab, :teapot, 2, perfect)
   for _ in 0..2 {
     expect tab.texts(css(".total")) == ["Average 100"] and tab.texts(css(".lean")) == ["0%"]
     expect history(tab) == ["70", "100"] and tab.is_visible("A new best.")
@@ -43,7 +43,7 @@ test "the history has the last ten, and only of its own task" {
   tab = rehearsal_card(:teapot, [mixed] + List.filled(11, perfect))
   expect history(tab) == List.filled(10, "100")
   tab.visit("/?rehearse=cake")
-  rehearse(tab, :cake, 1, [0, 25, 25, 25, 25, 25])
+  finish_rehearsal(tab, :cake, 1, [0, 25, 25, 25, 25, 25])
   expect history(tab) == ["50"] and not tab.is_visible("A new best.")
 }
 
@@ -80,7 +80,7 @@ test "the card gives the record's average, and the banquet and the record stay a
   tab = card_with([slip(:teapot, 486.0, 242.0)])
   before = tab.screen()
   tab.visit("/?rehearse=teapot")
-  rehearse(tab, :teapot, 1, perfect)
+  finish_rehearsal(tab, :teapot, 1, perfect)
   expect tab.is_visible("At banquets you average 2.")
   tab.visit("/?banquet=1")
   expect tab.texts(css(".total")) == ["702 / 800"] and tab.screen() == before

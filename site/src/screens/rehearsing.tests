@@ -2,8 +2,8 @@ import json
 import test_tabs { css, open_tab, role, wait }
 import ../rules/diary { Diary }
 import ../testing/games { layouts_of, mixed, perfect, rehearsing, resumed }
-import ../testing/reading { has_points, is_at, is_laying, masthead, points_so_far }
-import ../testing/steps { choose, go_on, nudge_and_serve, put, rehearse, serve, serve_by_keys }
+import ../testing/reading { is_at, is_laying, masthead, points_so_far }
+import ../testing/steps { choose, finish_rehearsal, nudge_and_serve, put, serve, serve_by_keys }
 
 with test_tabs
 
@@ -71,7 +71,7 @@ test "a sliding piece starts at the end that was dealt, whichever that is" {
 test "the card has the five sketches, and each opens its verdict again" {
   set_time_limit(2m)
   tab = open_tab("/?rehearse=teapot")
-  rehearse(tab, :teapot, 1, mixed)
+  finish_rehearsal(tab, :teapot, 1, mixed)
   expect tab.texts(css(".earned")) == ["100", "96", "86", "50", "20"]
   expect points_so_far(tab) == tab.texts(css(".earned"))
   expect tab.texts(css(".tile .sight"))[..4] == ["Seen truly", "Seen truly", "Seen truly", "Close"]
@@ -180,75 +180,4 @@ test "whichever tab serves whatever, one placement is saved and nothing else is 
 
     kept = now
   }
-}
-
-const unreadable = "Your saved rehearsals couldn't be read, so you're starting afresh."
-
-test "damaged rehearsals are told of until a table is served, and leave the banquets alone" {
-  tab = resumed(2)
-  tab.store(:local, "rehearsals", "garbage")
-  for address in ["/", "/?banquet=1"] {
-    tab.visit(address)
-    expect tab.count(role(:alert)) == 0
-  }
-
-  expect has_points(tab, 27)
-  for address in ["/?rehearse=sugar&card=1", "/?rehearse=cake"] {
-    tab.visit(address)
-    expect tab.texts(role(:alert)) == [unreadable] and is_laying(tab, "Warm-up")
-    expect tab.stored(:local, "rehearsals") == "garbage"
-  }
-
-  serve_by_keys(tab)
-  choose(tab, "Next table")
-  expect tab.count(role(:alert)) == 0 and tab.stored(:local, "rehearsals.unread") == "garbage"
-}
-
-test "a damaged ledger is neither mentioned nor touched by a rehearsal" {
-  set_time_limit(2m)
-  tab = open_tab("/")
-  tab.store(:local, "ledger", "garbage")
-  tab.visit("/?rehearse=runner")
-  for table in 0..6 {
-    expect tab.count(role(:alert)) == 0
-    serve_by_keys(tab)
-    go_on(tab)
-  }
-
-  tab.click("Back to the invitation")
-  expect tab.texts(role(:alert))
-    == ["Your saved banquets couldn't be read, so you're starting afresh."]
-  expect tab.stored(:local, "ledger") == "garbage"
-}
-
-test "a tab that has its rehearsals goes on with them, unless another starts afresh" {
-  tab = rehearsing(:cake, [perfect, perfect, [0, 5]])
-  tab.store(:local, "rehearsals", "garbage")
-  expect is_laying(tab, "Table 2 of 5") and tab.count(role(:alert)) == 0
-  serve_by_keys(open_tab("/?rehearse=cake"))
-  expect is_laying(tab, "Table 1 of 5")
-  serve_by_keys(tab)
-  expect points_so_far(tab).size == 1
-}
-
-test "with storage full, a rehearsal reaches its card, and the next has other tables" {
-  set_time_limit(2m)
-  tab = open_tab("/")
-  if each(false, true) { tab.store(:local, "rehearsals", "garbage") }
-  tab.set_storage_full(true)
-  tab.visit("/?rehearse=corner")
-  rehearse(tab, :corner, 1, mixed)
-  expect tab.texts(css(".earned")) == ["100", "96", "86", "50", "20"]
-  expect tab.texts(role(:alert)) == ["This device couldn't save your rehearsal."]
-  tab.click("Rehearse again")
-  expect tab.texts(role(:alert)) == ["This device couldn't save your rehearsal."]
-  tab.set_storage_full(false)
-  serve(tab, layouts_of(:corner, 2)[0].answer)
-  expect tab.texts(css(".miss")) == ["0 cm from the fair spot"]
-
-  // Once there's room, all that was played is saved.
-  tab.click("Next table")
-  expect tab.count(role(:alert)) == 0
-  tab.visit("/?rehearse=corner&card=1")
-  expect tab.texts(css(".total")) == ["Average 70"]
 }

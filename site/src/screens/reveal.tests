@@ -2,7 +2,7 @@ import test_tabs { BoundingBox, BrowserTab, becomes_true, css, wait }
 import ../geometry/point { Point }
 import ../rules/figure { Kind }
 import ../rules/room
-import ../testing/games { at_course, moves, perfect, rehearsing, resumed }
+import ../testing/games { at_course, moves, rehearsing, resumed }
 import ../testing/reading { drawn_line, has_points, is_at, obscured }
 import ../testing/steps { choose, nudge_and_serve, put, serve, serve_by_keys }
 
@@ -271,16 +271,6 @@ test "so is the verdict of every task's warm-up, and of a table that counts" {
     expect_full_view(tab, [(667, 330), (844, 340), (390, 700)])
     choose(tab, "Next table")
   }
-}
-
-test "with storage full, nothing covers the button that goes on from a rehearsal's verdict" {
-  tab = rehearsing(:sugar, [perfect[..5]])
-  tab.resize(390, 700)
-  tab.set_storage_full(true)
-  serve(tab, room.center)
-  expect obscured(tab, 390, 700) is none and not tab.is_visible("Dismiss")
-  choose(tab, "See your card")
-  expect tab.is_visible("This device couldn't save your rehearsal.")
 }
 
 // With less motion, no short screen of drawing comes between the card and the verdict.

@@ -105,6 +105,9 @@ pub fn card_of_three(number: Number) -> BrowserTab {
   opened(finished([1, 2, 3], early_slips), "/?banquet={number}")
 }
 
+// A challenge to banquet 1, from a friend who scored 480.
+pub const first_link = "/?banquet=1&friend=88-45-100-7-63-92-14-71"
+
 // The misses of a flawless rehearsal.
 pub const perfect: List<Int> = [0, 0, 0, 0, 0, 0]
 

@@ -63,7 +63,7 @@ pub fn serve_and_go_on(tab: BrowserTab, place: Point) {
 }
 
 // Plays a whole banquet to its card, with the pieces at these places.
-pub fn finish(tab: BrowserTab, places: [Point]) {
+pub fn finish_banquet(tab: BrowserTab, places: [Point]) {
   for course, place in places {
     serve(tab, place)
     choose(tab, if course < 7 { "Next course" } else { "See your card" })
@@ -71,7 +71,7 @@ pub fn finish(tab: BrowserTab, places: [Point]) {
 }
 
 // Plays a whole rehearsal to its card, missing by these distances.
-pub fn rehearse(tab: BrowserTab, kind: Kind, number: Int, misses: [Int]) {
+pub fn finish_rehearsal(tab: BrowserTab, kind: Kind, number: Int, misses: [Int]) {
   for table, layout in layouts_of(kind, number) {
     serve(tab, rehearsal.missed_by(layout, misses[table]))
     choose(tab, if table < 5 { "Next table" } else { "See your card" })
