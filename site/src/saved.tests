@@ -111,6 +111,17 @@ test "three banquets that were saved before there was forgetting open as they we
   expect tab.is_visible("Banquet 1 is forgotten.")
 }
 
+test "the Candle's rehearsals are read and written under the name square" {
+  first = `{"tasks":[["square",[{"x":300,"y":200.5}`
+  tab = with_saved("rehearsals", first + "]]]}", "/?rehearse=candle")
+  expect is_laying(tab, "Table 1 of 5")
+  steps.serve(tab, layouts_of(:square, 1)[1].answer)
+  expect tab.texts(css(".points")) == ["100 / 100"]
+  text = tab.stored(:local, "rehearsals") else ""
+  kept = json.decode<Diary>(text)
+  expect text.starts_with(first + ",") and kept.tasks.size == 1 and kept.served(:square).size == 2
+}
+
 test "damaged rehearsals are told of until a table is served, and leave the banquets alone" {
   tab = resumed(2)
   tab.store(:local, "rehearsals", "garbage")
@@ -324,6 +335,31 @@ test "if two tabs served the same course, the placement that's saved stands" {
     tab.reload()
     expect is_laying(tab, "Course 3 of 8") and has_points(tab, 114)
   }
+}
+
+test "a verdict that couldn't be saved gives way to another tab's at once" {
+  (first, second) = (open_tab("/?banquet=1"), open_tab("/?banquet=1"))
+  first.set_storage_full(true)
+  steps.serve(first, Point { x: 528.5, y: 337.0 })
+  expect first.texts(css(".points, figcaption")) == ["13 / 100", "Baroness Owl"]
+  expect first.texts(role(:alert)) == [banquet_warning]
+  first.set_storage_full(false)
+  steps.serve(second, answers(1)[0])
+  expect first.texts(css(".points, figcaption")) == ["100 / 100", "All the delegates"]
+  expect first.count(role(:alert)) == 0
+}
+
+test "so does a warm-up's" {
+  (first, second) = (open_tab("/?rehearse=cake"), open_tab("/?rehearse=cake"))
+  layout = layouts_of(:cake, 1)[0]
+  first.set_storage_full(true)
+  steps.serve(first, layout.middle)
+  expect first.texts(css(".sight")) == ["Taken for the middle"]
+  expect first.texts(role(:alert)) == [rehearsal_warning]
+  first.set_storage_full(false)
+  steps.serve(second, layout.answer)
+  expect first.texts(css(".sight, figcaption")) == ["Seen truly", "All the delegates"]
+  expect first.count(role(:alert)) == 0
 }
 
 test "a tab that couldn't save a rehearsal saves it later, along with another tab's" {

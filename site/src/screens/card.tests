@@ -2,7 +2,7 @@ import test_tabs { BrowserTab, css }
 import ../testing/games {
   after, card_with, layouts_of, perfect, pulled, rehearsal_card, rehearsing, resumed, slip,
 }
-import ../testing/reading { drawn_line, is_at, masthead }
+import ../testing/reading { drawn_line, has_points, is_at, masthead, points_so_far }
 
 with test_tabs
 
@@ -18,6 +18,35 @@ test "the card adds up the courses, and says which were seen and which were conf
   expect is_at(tab, ".tiles li:nth-child(2) .piece", 400.0, 300.0)
   expect is_at(tab, ".tiles li:nth-child(2) g:has(> .fair)", 374.8, 355.5)
   expect is_at(tab, ".tiles li:nth-child(2) g:has(> .middle)", 430.4, 298.8)
+}
+
+test "720 points earn the highest post, and 719 the next" {
+  (x, points, total, post) = each(
+    (324.8, "20", "720 / 800", "Grand Master of Ceremonies"),
+    (323.8, "19", "719 / 800", "Chief of Protocol"),
+  )
+  tab = card_with([slip(:teapot, x, 355.5)])
+  expect tab.texts(css(".earned"))[1] == points
+  expect tab.texts(css(".total")) == [total] and tab.texts(css("h1")) == [post]
+}
+
+// The tests' clock starts on the day of banquet 60.
+test "today's banquet with every piece on its middle earns the lowest post, and confuses all eight" {
+  tab = after(60, pulled(60, 1.0), address: "/")
+  expect tab.texts(css(".primary")) == ["See today's card"]
+  tab.click("See today's card")
+  expect tab.texts(css(".total")) == ["89 / 800"] and tab.texts(css("h1")) == ["Cause of the War"]
+  expect tab.texts(css(".findings .keen p")) == ["Nothing came within 12 cm this time."]
+  expect tab.texts(css(".findings .middling li")).sorted()
+    == Kind.all.map(kind => Text(words.about(kind).relation)).sorted()
+}
+
+test "while a sketch's construction is drawn again, the masthead keeps every figure and marks it" {
+  tab = resumed(8)
+  tab.click(css(".tiles li:nth-child(3) button"))
+  expect tab.is_visible("Skip to the verdict") and has_points(tab, 357)
+  expect points_so_far(tab) == ["13", "14", "89", "48", "9", "93", "7", "84"]
+  expect tab.texts(css(".masthead [aria-current]")) == ["89"]
 }
 
 test "a course can be seen again from the card, but not played again" {

@@ -1,4 +1,4 @@
-import test_tabs { becomes_true, css, open_tab, role, wait }
+import test_tabs { becomes_true, css, open_blank_tab, open_tab, role, wait }
 import ../rules/room
 import ../testing/games { rehearsing }
 import ../testing/reading { masthead, points_so_far }
@@ -51,6 +51,19 @@ test "the demonstration gives offense, puts it right, and goes on to another tab
   expect tab.count(css(".guest.furious")) == 1 and tab.count(css(".cloth")) == 0
   expect becomes_true(12s, () => tab.count(css(".guest.content")) == 3)
   expect becomes_true(5s, () => tab.count(css(".cloth")) == 1)
+}
+
+test "with less motion, the demonstration shows its first table put right, and keeps to it" {
+  tab = open_blank_tab()
+  tab.set_reduced_motion(true)
+  tab.visit("/")
+  table = tab.attribute(css(".wood"), "d")
+  for time in [0s, 20s] {
+    wait(time)  // With motion, it would have gone on to another table after four seconds.
+    expect tab.count(css(".guest.content")) == 3 and tab.count(css(".compass")) == 0
+    expect tab.texts(css(".place-card")) == ["254 cm", "254 cm", "254 cm"]
+    expect table is not none and tab.attribute(css(".wood"), "d") == table
+  }
 }
 
 test "all eight tasks are offered, and today's banquet is still the one main button" {

@@ -44,6 +44,18 @@ test "the arrow keys move a dish, finely with Shift" {
   expect is_at(tab, ".piece", 415.0, 294.0)
 }
 
+test "an arrow key with Alt or Meta is left to the browser" {
+  tab = at_the_teapot()
+  put(tab, Point { x: 400.0, y: 300.0 })
+  for key in ["alt+right", "meta+right"] {
+    tab.press(key)
+    expect is_at(tab, ".piece", 400.0, 300.0)
+  }
+
+  tab.press("right")
+  expect is_at(tab, ".piece", 408.0, 300.0)
+}
+
 test "on a track, a key takes a whole step and its opposite takes it back" {
   tab = open_tab("/?banquet=1")
   put(tab, Point { x: 504.0, y: 278.0 })

@@ -1,7 +1,7 @@
 import json
 import test_tabs { css, open_tab, role, wait }
 import ../rules/diary { Diary }
-import ../testing/games { layouts_of, mixed, perfect, rehearsing, resumed }
+import ../testing/games { layouts_of, mixed, perfect, rehearsal_card, rehearsing, resumed }
 import ../testing/reading { is_at, is_laying, masthead, points_so_far }
 import ../testing/steps { choose, finish_rehearsal, nudge_and_serve, put, serve, serve_by_keys }
 
@@ -85,6 +85,15 @@ test "the card has the five sketches, and each opens its verdict again" {
   tab.click("See your card")
   tab.click("Back to the invitation")
   expect tab.is_visible("Lay today's banquet")
+}
+
+test "while a sketch's construction is drawn again, the heading and the masthead say which it is" {
+  tab = rehearsal_card(:teapot, [mixed])
+  tab.click(css(".tiles li:nth-child(4) button"))
+  expect tab.is_visible("Skip to the verdict")
+  expect tab.texts(css(".brief .eyebrow")) == ["Table 4 of 5 · Equally far from three points"]
+  expect points_so_far(tab) == ["100", "96", "86", "50", "20"]
+  expect tab.texts(css(".masthead [aria-current]")) == ["50"]
 }
 
 test "a reload keeps the place, and only a way in leaves the card for a new rehearsal" {
