@@ -6,7 +6,8 @@ import ./rules/banquet { Number }
 import ./rules/challenge
 import ./rules/diary { Diary, Ordinal }
 import ./rules/figure { Kind }
-import ./rules/ledger { Ledger, Placement }
+import ./rules/ledger { Ledger }
+import ./rules/placement { Placement }
 import ./rules/score { Points }
 
 // The screens tell of a failed save, since on a phone the usual notice would cover their button.

@@ -1,8 +1,8 @@
-// What's saved of rehearsals: where each piece was put. It's apart from the ledger, so that neither
-// can harm the other.
+// What's saved of rehearsals: where each piece was put. It's saved apart from the ledger, so that
+// neither can harm the other.
 import json { Json }
 import ./figure { Kind }
-import ./ledger { Placement }
+import ./placement { Placement, continued, is_continued }
 
 // A rehearsal's tables, with its warm-up.
 pub const table_count = 6
@@ -69,12 +69,12 @@ pub fn Diary.serve(edit self, kind: Kind, number: Ordinal, table: Int, placement
 // This diary, which is the saved one, with all that a tab couldn't save.
 pub fn Diary.joined(self, unsaved: Diary) -> Diary {
   claim every kind: Kind {
-    ledger.is_continued(@served(kind), unsaved.served(kind), result.served(kind))
+    is_continued(@served(kind), unsaved.served(kind), result.served(kind))
   }
 
   claim keeps_placements(self, result)
 
   var tasks = @tasks
-  for kind, served in unsaved.tasks { tasks[kind] = ledger.continued(@served(kind), served) }
+  for kind, served in unsaved.tasks { tasks[kind] = continued(@served(kind), served) }
   Diary { tasks }
 }

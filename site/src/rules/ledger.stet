@@ -3,27 +3,9 @@
 import json { Json }
 import ../geometry/point { Point }
 import ./banquet { Number, course_count }
-import ./room
-
-pub data Placement { x: F64, y: F64 } where 0.0 <= x <= room.width and 0.0 <= y <= room.height
-pub Placement is Json
-
-pub fn Placement.point(self) -> Point { Point { x: @x, y: @y } }
+import ./placement { Placement, continued, is_continued }
 
 pub type Placements = List<Placement> where it.size <= course_count
-
-// What two tabs served at one series of tables. Where both served, the saved placement stands.
-pub fn continued(saved: [Placement], unsaved: [Placement]) -> List<Placement> {
-  claim is_continued(saved, unsaved, result)
-
-  if unsaved.size > saved.size { saved + unsaved[saved.size..] } else { saved }
-}
-
-pub spec fn is_continued(saved: [Placement], unsaved: [Placement], both: [Placement]) -> Bool {
-  both.size == max(saved.size, unsaved.size) and every i, placement in both {
-    identical(placement, if i < saved.size { saved[i] } else { unsaved[i] })
-  }
-}
 
 pub type Ledger { sittings: Map<Number, Placements> = Map(), forgotten: Set<Number> = Set() }
   claim every method { keeps_placements(old self, self) }

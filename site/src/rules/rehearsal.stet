@@ -3,7 +3,7 @@ import ./diary { Diary, Ordinal, table_count }
 import ./drill { Drill }
 import ./figure { Kind }
 import ./habits
-import ./ledger { Placement }
+import ./placement { Placement }
 import ./verdict { Verdict }
 
 const history_size = 10

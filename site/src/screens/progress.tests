@@ -3,7 +3,7 @@ import test_tabs { BrowserTab, css }
 import ../geometry/point { Point }
 import ../rules/diary { Diary }
 import ../rules/figure { Kind }
-import ../rules/ledger { Placement }
+import ../rules/placement { Placement }
 import ../testing/games { card_with, layouts_of, mixed, perfect, rehearsal_card, slip, with_saved }
 import ../testing/reading { is_over }
 import ../testing/steps { finish_rehearsal, serve }

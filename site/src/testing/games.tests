@@ -6,7 +6,8 @@ import ../rules/banquet { Banquet, Number }
 import ../rules/diary { Diary }
 import ../rules/figure { Kind }
 import ../rules/layout { Layout }
-import ../rules/ledger { Ledger, Placement }
+import ../rules/ledger { Ledger }
+import ../rules/placement { Placement }
 import ../rules/rehearsal { Rehearsal }
 
 // Opens an address in a browser that has this text saved.
