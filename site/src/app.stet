@@ -53,7 +53,7 @@ task remember_challenge {
 
 // Nothing wraps the screens, since only an outermost element hears keys when none has the focus.
 view Page() {
-  if @number is some(number) and saved.book.is_forgotten(number) {
+  if @number is some(number) and saved.ledger.is_forgotten(number) {
     <ForgottenCard key={number} number={number}/>
   } else if @number is some(number) {
     <Sitting key={number} number={number} challenged={@challenged}/>

@@ -1,5 +1,6 @@
 // What this browser keeps: the ledger, the points of the friends who sent a challenge, and the
 // diary of rehearsals.
+import json { Json }
 import storage
 import ./geometry/point { Point }
 import ./rules/banquet { Number }
@@ -10,61 +11,66 @@ import ./rules/ledger { Ledger }
 import ./rules/placement { Placement }
 import ./rules/score { Points }
 
-// The screens tell of a failed save, since on a phone the usual notice would cover their button.
-live slot = storage.slot("ledger", Ledger(), shows_notice: false)
+const ledger_key = "ledger"
+const diary_key = "rehearsals"
 
-// Once a slot's save has failed, it keeps its own value, and won't change another tab's. This one
-// never saves, so it always has what's in storage.
-live stored = storage.slot("ledger", Ledger())
+// These two never save, so they always have what's in storage. They aren't inside `working_copy`,
+// since Stet only guards a key against being renamed if the slot is given it as a constant.
+live stored_ledger = storage.slot(ledger_key, Ledger())
+live stored_diary = storage.slot(diary_key, Diary())
 
-pub live book = if @slot.has_failed { @stored.value.joined(@slot.value) } else { @slot.value }
-pub live is_course_unsaved = @slot.has_failed and @book.is_ahead_of(@stored.value)
+live own_ledger = working_copy(ledger_key, Ledger(), @stored_ledger, Ledger.joined)
+live own_diary = working_copy(diary_key, Diary(), @stored_diary, Diary.joined)
 
-pub fn is_forgetting_unsaved(number: Number) -> Bool {
-  @slot.has_failed and not @stored.value.is_forgotten(number)
+// What this tab plays from and saves. Once a slot's save has failed, it keeps its own value, and no
+// longer follows the other tabs. So until a save succeeds, that value is joined to the stored one.
+helper working_copy<T: Json + Copy + Owned>(
+  key: Str,
+  empty: T,
+  stored: storage.slot<T>,
+  join: fn(T, T) -> T,
+) {
+  // The screens tell of a failed save, since on a phone the usual notice would cover their button.
+  live slot = storage.slot(key, empty, shows_notice: false)
+
+  pub live has_failed = @slot.has_failed
+  pub live value = if @has_failed { join(stored.value, @slot.value) } else { @slot.value }
+
+  // A tab that has placements goes on with them, even if what's in storage can't be read.
+  pub live is_afresh = @slot.is_unreadable and @slot.found is none
+
+  pub fn change(make_change: pure fn(edit T)) {
+    // The slot catches up first. `set` still refuses to erase what a newer release has saved.
+    if @has_failed {
+      stored.read_again()
+      @slot.set(@value)
+    }
+
+    @slot.change(make_change)
+  }
 }
 
-// A tab that has placements goes on with them, even if what's in storage can't be read.
-pub live is_starting_afresh = @slot.is_unreadable and @slot.found is none
+pub live ledger = @own_ledger.value
+pub live diary = @own_diary.value
 
-// This comes before each change. `set` still refuses to erase what a newer release has saved.
-fn catch_up_book() {
-  if not @slot.has_failed { return }
-  @stored.read_again()
-  @slot.set(@book)
+pub live is_ledger_afresh = @own_ledger.is_afresh
+pub live is_diary_afresh = @own_diary.is_afresh
+
+pub live is_course_unsaved = @own_ledger.has_failed and @ledger.is_ahead_of(@stored_ledger.value)
+pub live is_table_unsaved = @own_diary.has_failed and @diary != @stored_diary.value
+
+pub fn is_forgetting_unsaved(number: Number) -> Bool {
+  @own_ledger.has_failed and not @stored_ledger.value.is_forgotten(number)
 }
 
 pub fn serve(number: Number, course: Int, piece: Point) {
-  catch_up_book()
-  @slot.change(it => it.serve(number, course, Placement { x: piece.x, y: piece.y }))
+  @own_ledger.change(it => it.serve(number, course, Placement { x: piece.x, y: piece.y }))
 }
 
-pub fn forget(number: Number) {
-  catch_up_book()
-  @slot.change(it => it.forget(number))
-}
-
-live diary_slot = storage.slot("rehearsals", Diary(), shows_notice: false)
-live stored_diary = storage.slot("rehearsals", Diary())
-
-pub live rehearsals = if @diary_slot.has_failed {
-  @stored_diary.value.joined(@diary_slot.value)
-} else {
-  @diary_slot.value
-}
-
-pub live is_rehearsing_afresh = @diary_slot.is_unreadable and @diary_slot.found is none
-pub live is_rehearsal_unsaved = @diary_slot.has_failed and @rehearsals != @stored_diary.value
-
-fn catch_up_diary() {
-  if not @diary_slot.has_failed { return }
-  @stored_diary.read_again()
-  @diary_slot.set(@rehearsals)
-}
+pub fn forget(number: Number) { @own_ledger.change(it => it.forget(number)) }
 
 pub fn rehearse(kind: Kind, number: Ordinal, table: Int, piece: Point) {
-  catch_up_diary()
-  @diary_slot.change(it => it.serve(kind, number, table, Placement { x: piece.x, y: piece.y }))
+  @own_diary.change(it => it.serve(kind, number, table, Placement { x: piece.x, y: piece.y }))
 }
 
 // Each banquet has its own key, so two tabs that open challenges at once can't lose either.

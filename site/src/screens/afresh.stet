@@ -2,7 +2,7 @@
 import ../saved
 
 pub view AfreshNotice() {
-  if saved.is_starting_afresh { <Afresh lost="banquets"/> }
+  if saved.is_ledger_afresh { <Afresh lost="banquets"/> }
 }
 
 pub view BanquetNotices() {
@@ -11,8 +11,8 @@ pub view BanquetNotices() {
 }
 
 pub view RehearsalNotices() {
-  if saved.is_rehearsing_afresh { <Afresh lost="rehearsals"/> }
-  if saved.is_rehearsal_unsaved { <Unsaved game="rehearsal"/> }
+  if saved.is_diary_afresh { <Afresh lost="rehearsals"/> }
+  if saved.is_table_unsaved { <Unsaved game="rehearsal"/> }
 }
 
 view Afresh(lost: Str) {

@@ -86,12 +86,12 @@ pub view ForgottenCard(number: Number) {
         <AnotherBanquet after={number}/>
       </footer>
     </article>
-    if not saved.book.recorded().is_empty() { <Record/> }
+    if not saved.ledger.recorded().is_empty() { <Record/> }
   </main>
 }
 
 view AnotherBanquet(after: Number) {
-  <a class="button primary" href="?banquet={saved.book.unopened(after)}">"Another banquet"</a>
+  <a class="button primary" href="?banquet={saved.ledger.unopened(after)}">"Another banquet"</a>
 }
 
 // `verdicts` begins with the warm-up's, which the card leaves out.

@@ -43,7 +43,7 @@ pub view ForgetButton(number: Number) {
 }
 
 pub view ForgottenNotice() {
-  if @just_forgotten is some(number) and saved.book.is_forgotten(number) {
+  if @just_forgotten is some(number) and saved.ledger.is_forgotten(number) {
     <p class="alert" role="status" tabindex="-1" autofocus>
       if saved.is_forgetting_unsaved(number) {
         "That couldn't be saved, so banquet {number} may be back after a reload."

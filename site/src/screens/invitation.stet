@@ -59,13 +59,13 @@ pub view Invitation(is_lost: Bool, is_unknown_task: Bool) {
             "That link's banquet doesn't exist. They run from 1 to {last_number}."
           </p>
         }
-        if saved.book.is_forgotten(@today) {
-          <a class="button primary onward" href="?banquet={saved.book.unopened(@today)}">
+        if saved.ledger.is_forgotten(@today) {
+          <a class="button primary onward" href="?banquet={saved.ledger.unopened(@today)}">
             "Lay another banquet"
           </a>
         } else {
           <a class="button primary onward" href="?banquet={@today}">
-            {welcome(saved.book.served(@today).size)}
+            {welcome(saved.ledger.served(@today).size)}
           </a>
         }
         <ByNumber today={@today}/>

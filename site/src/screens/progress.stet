@@ -5,8 +5,8 @@ import ../saved
 import ./record { Pull }
 
 pub view Progress(practice: Rehearsal, pull: Int?) {
-  live averages = practice.averages(saved.rehearsals)
-  live at_banquets = habits.habit(practice.kind, habits.recorded_verdicts(saved.book))
+  live averages = practice.averages(saved.diary)
+  live at_banquets = habits.habit(practice.kind, habits.recorded_verdicts(saved.ledger))
 
   <div class="progress">
     <section>

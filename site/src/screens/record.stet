@@ -23,7 +23,7 @@ data Row {
 Row is fields.Fields
 
 pub view Record() {
-  live verdicts = habits.recorded_verdicts(saved.book)
+  live verdicts = habits.recorded_verdicts(saved.ledger)
   live banquets = @verdicts.size / course_count
   live rows = habits.habits(@verdicts).map(habit => Row {
     word: habit.kind.word,

@@ -15,15 +15,15 @@ import ./reveal { Reveal }
 // `card` is the number in the address, if it has one.
 pub view Rehearsing(kind: Kind, card: Int?) {
   // This doesn't follow the diary, or finishing one rehearsal would skip its card for the next.
-  var number = saved.rehearsals.opened(kind, card)
+  var number = saved.diary.opened(kind, card)
 
   // The diary can lose this rehearsal, if another tab starts afresh.
-  live is_lost = @number > saved.rehearsals.current(kind)
+  live is_lost = @number > saved.diary.current(kind)
 
   task follow_the_address {
     restart on card, @is_lost
 
-    @number = saved.rehearsals.opened(kind, card)
+    @number = saved.diary.opened(kind, card)
   }
 
   <Tables key={@number} kind={kind} number={@number}/>
@@ -37,7 +37,7 @@ view Tables(kind: Kind, number: Ordinal) {
   var withheld: Int? = none
 
   live practice = Rehearsal(kind, number)
-  live verdicts = @practice.verdicts(saved.rehearsals)
+  live verdicts = @practice.verdicts(saved.diary)
   live next = @verdicts.size
 
   // Without its number, the address would begin another rehearsal at a reload.

@@ -19,7 +19,7 @@ pub view Sitting(number: Number, challenged: List<Points>?) {
   var withheld: Int? = none
 
   live feast = Banquet(number)
-  live verdicts = @feast.verdicts(saved.book.places(number))
+  live verdicts = @feast.verdicts(saved.ledger.places(number))
   live next = @verdicts.size
   live settled = @verdicts[..min(@withheld else @next, @next)]
   live remembered = saved.friend(number)
