@@ -6,6 +6,10 @@ import ./habits
 import ./placement { Placement }
 import ./verdict { Verdict }
 
+// The warm-up is table 0, so each table that counts has the number that the player knows it by.
+pub const first_counted = 1
+pub const tables_counted = table_count - first_counted
+
 const history_size = 10
 
 // `drills` has the tables of the earlier rehearsals, and then this one's.
@@ -53,7 +57,7 @@ pub fn counted(verdicts: [Verdict]) -> List<Verdict> {
   claim result.size == range_list(0, verdicts.size).count(table => not is_warm_up(table))
   claim every i, judged in result { identical(judged, verdicts[i + 1]) and not is_warm_up(i + 1) }
 
-  verdicts[min(1, verdicts.size)..]
+  verdicts[min(first_counted, verdicts.size)..]
 }
 
 // The average of each finished rehearsal up to this one, oldest first.

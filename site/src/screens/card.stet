@@ -97,8 +97,7 @@ view AnotherBanquet(after: Number) {
 // `verdicts` begins with the warm-up's, which the card leaves out.
 pub view RehearsalCard(practice: Rehearsal, verdicts: List<Verdict>, on.review: Int) {
   live wording = words.about(practice.kind)
-  live counted = rehearsal.counted(verdicts)
-  live summary = habits.habit(practice.kind, @counted)
+  live summary = habits.habit(practice.kind, rehearsal.counted(verdicts))
 
   <main class="results">
     <article class="menu-card">
@@ -114,14 +113,15 @@ pub view RehearsalCard(practice: Rehearsal, verdicts: List<Verdict>, on.review: 
       <RehearsalNotices/>
       <Progress practice={practice} pull={@summary?.pull_percent}/>
       <ol class="tiles five">
-        for i, judged in @counted key i {
+        for table, judged in verdicts key table {
+          if rehearsal.is_warm_up(table) { continue }
           <li>
             <Tile
-              name="Table {i + 1}"
-              layout={practice.tables()[i + 1].puzzle.layout}
+              name="Table {table}"
+              layout={practice.tables()[table].puzzle.layout}
               judged={judged}
               theirs={none}
-              on.click={on.review(i + 1)}
+              on.click={on.review(table)}
             />
           </li>
         }

@@ -2,9 +2,8 @@
 import ../cast { Delegate }
 import ../geometry/point { Point }
 import ../rules/banquet { Banquet, course_count }
-import ../rules/diary { table_count }
 import ../rules/puzzle { Puzzle }
-import ../rules/rehearsal { Rehearsal }
+import ../rules/rehearsal { Rehearsal, tables_counted }
 import ../rules/steering
 import ../rules/verdict { Verdict }
 import ../words
@@ -36,7 +35,7 @@ pub fn Course.rehearsed(practice: Rehearsal, table: Int) -> Course {
   drill = practice.tables()[table]
   is_warm_up = rehearsal.is_warm_up(table)
   Course {
-    name: if is_warm_up { "Warm-up" } else { "Table {table} of {table_count - 1}" },
+    name: if is_warm_up { "Warm-up" } else { "Table {table} of {tables_counted}" },
     puzzle: drill.puzzle,
     start: drill.start,
     guests: cast.guests(practice.number, table, drill.puzzle.layout.seats.size),

@@ -40,9 +40,10 @@ view Tables(kind: Kind, number: Ordinal) {
   }
 
   <Masthead
-    course_count={table_count - 1}
-    settled={rehearsal.counted(@pace.settled)}
-    current={@pace.current - 1}
+    course_count={table_count}
+    first_counted={rehearsal.first_counted}
+    settled={@pace.settled}
+    current={@pace.current}
   >
     "Rehearsal"
   </Masthead>
