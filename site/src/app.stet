@@ -38,7 +38,7 @@ live number = Number.of(@requested?.to_int() else 0)
 
 // An address that names a banquet ignores the rehearsal, even if there's no such banquet.
 live to_rehearse = if @requested is none { router.query("rehearse") } else { none }
-live rehearsed = Kind.all.first_where(kind => @to_rehearse == kind.word)
+live rehearsed = Kind.from_name(try @to_rehearse)
 
 // The points of whoever sent the link that's in the address.
 live challenged = challenge.read(router.query("friend") else "")

@@ -115,11 +115,11 @@ test "the Candle's rehearsals are read and written under the name square" {
   first = `{"tasks":[["square",[{"x":300,"y":200.5}`
   tab = with_saved("rehearsals", first + "]]]}", "/?rehearse=candle")
   expect is_laying(tab, "Table 1 of 5")
-  steps.serve(tab, layouts_of(:square, 1)[1].answer)
+  steps.serve(tab, layouts_of(:candle, 1)[1].answer)
   expect tab.texts(css(".points")) == ["100 / 100"]
   text = tab.stored(:local, "rehearsals") else ""
   kept = json.decode<Diary>(text)
-  expect text.starts_with(first + ",") and kept.tasks.size == 1 and kept.served(:square).size == 2
+  expect text.starts_with(first + ",") and kept.tasks.size == 1 and kept.served(:candle).size == 2
 }
 
 test "damaged rehearsals are told of until a table is served, and leave the banquets alone" {

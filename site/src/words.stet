@@ -63,7 +63,7 @@ pub fn about(kind: Kind) -> Words {
       answer: "on the angle's bisector",
       middle: "halfway along the far edge",
     }
-    :square => Words {
+    :candle => Words {
       title: "The Candle",
       relation: "A right angle",
       instruction: "Run the ribbon from the candle so that it meets the gilded edge squarely, leaning toward neither guest.",
@@ -107,7 +107,7 @@ pub fn grievance(kind: Kind, gap: Str, rival: Str) -> Text {
     :cloth => "The cloth runs right up to {rival}, and I am left {gap} of bare wood."
     :cake => "My slice is {gap} thinner than the one for {rival}. Empires have fallen for less."
     :corner => "{rival} has {gap} more of that corner than I do. It has been ours for centuries."
-    :square => "That ribbon leans on me. {rival} has {gap} more in which to breathe."
+    :candle => "That ribbon leans on me. {rival} has {gap} more in which to breathe."
     :runner => "I have {gap} less room than {rival}. Where am I to put my medals?"
     :border => "{rival} gets more than I do, by {gap} of the table. I call that annexation."
   }

@@ -25,7 +25,7 @@ pub view Setting(layout: Layout, piece: Point, is_served: Bool) {
     />
     :cake(flags) => <Cake at={piece} flags={flags.corners()}/>
     :corner(top) => <Ribbon from={top.a} to={piece}/>
-    :square(candle, _) => {
+    :candle(candle, _) => {
       <Ribbon from={candle} to={piece}/>
       <Candle at={candle}/>
     }

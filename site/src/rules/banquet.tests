@@ -1,4 +1,5 @@
 import codec
+import json
 import math { pi }
 import sha256
 import ./figure { Figure }
@@ -15,11 +16,14 @@ test "every banquet can be dealt, and every construction reaches its answer" {
   }
 }
 
+// The fingerprints call each task what a saved rehearsal does, so the Candle is "square" in them.
+pub fn saved_name(kind: Kind) -> Text { json.encode(kind).replace(`"`, "") }
+
 // Links that have been shared, and ledgers that have been saved, only hold a banquet's number.
 test "a number keeps its tables" {
   answers = Banquet(1).courses.map(course => {
     answer = course.layout.answer
-    "{course.kind.name} {answer.x.to_fixed(0)},{answer.y.to_fixed(0)}"
+    "{saved_name(course.kind)} {answer.x.to_fixed(0)},{answer.y.to_fixed(0)}"
   })
 
   expect answers == [
@@ -39,7 +43,7 @@ fn given_points(given: Figure) -> List<Point> {
   match given {
     :teapot(three) | :cloth(three) | :cake(three) | :corner(three) => three.corners()
     :sugar(first, second, rail) => [first, second, rail.from, rail.to]
-    :square(candle, edge) => [candle, edge.from, edge.to]
+    :candle(candle, edge) => [candle, edge.from, edge.to]
     :runner(pin, edge, far_side) => [pin, edge.from, edge.to, far_side.from, far_side.to]
     :border(top) => top.corners
   }
@@ -59,7 +63,7 @@ fn describe_stake(stake: Stake) -> Text {
 // All that a player sees of a course, or is judged by.
 pub fn describe(course: Puzzle) -> Text {
   layout = course.layout
-  var text = "{course.kind.name} {written(given_points(layout.figure))}\n"
+  var text = "{saved_name(course.kind)} {written(given_points(layout.figure))}\n"
   text.add("table {written(layout.table.corners)}\n")
   if layout.track is some(track) { text.add("track {written([track.from, track.to])}\n") }
   for seat in layout.seats {

@@ -22,11 +22,14 @@ test "an address opens a finished rehearsal's card, and otherwise the one to pla
 
 test "a diary reads back, and one that was tampered with is refused" {
   var diary = Diary()
-  diary.serve(:square, 1, 0, here)
+  diary.serve(:candle, 1, 0, here)
   saved = `{"tasks":[["square",[{"x":300,"y":200.5}]]]}`
   expect json.try_decode<Diary>(saved) == diary
   expect json.try_decode<Diary>(json.encode(diary)) == diary
   for damaged in ["\{}", saved.replace("300", "900"), saved.replace("square", "soup")] {
     expect json.try_decode<Diary>(damaged) is none
   }
+
+  expect json.encode(diary) == saved
+  expect json.try_decode<Diary>(saved.replace("square", "candle")) is none
 }

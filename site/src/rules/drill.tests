@@ -33,7 +33,7 @@ test "a longer series begins with the same tables" {
 
 test "from where a sliding piece starts, the answer is past the middle about half the time" {
   set_time_limit(2m)
-  drills = series(each(Kind.sugar, :corner, :square, :runner, :border), 3 * many)
+  drills = series(each(Kind.sugar, :corner, :candle, :runner, :border), 3 * many)
   is_past = drills.map(drill => {
     layout = drill.puzzle.layout
     (layout.answer - layout.middle).dot(layout.middle - drill.start) > 0.0
@@ -75,7 +75,7 @@ fn fingerprint(kind: Kind) -> Text {
     hash.add(banquet.describe(drill.puzzle) + banquet.written([drill.start]))
   }
 
-  "{kind.name} {codec.hex(hash.digest()[..8])}"
+  "{banquet.saved_name(kind)} {codec.hex(hash.digest()[..8])}"
 }
 
 // If this fails, saved rehearsals have come to mean other tables. Undo the change to the dealing.

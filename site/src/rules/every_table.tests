@@ -123,7 +123,7 @@ fn simple_middle(course: Puzzle) -> Point {
     :sugar(_, _, rail) => rail.foot((chairs[0] + chairs[1]) / 2.0)
     :cloth(_) => (corners[0] + corners[1] + corners[2]) / 3.0
     :cake(flags) => (flags.a + flags.b + flags.c) / 3.0
-    :square(_, edge) => (edge.from + edge.to) / 2.0
+    :candle(_, edge) => (edge.from + edge.to) / 2.0
     :corner(_) | :runner(_, _, _) | :border(_) => (corners[1] + corners[2]) / 2.0
   }
 }

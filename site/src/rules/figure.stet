@@ -6,19 +6,21 @@ import ../geometry/segment { Segment }
 import ../geometry/triangle { Triangle }
 import ./complaint { Wish }
 
-// `word` names the task in an address.
-pub table Kind | wish: Wish | word: Str {
-  teapot       | :less      | "teapot"
-  sugar        | :less      | "sugar"
-  cloth        | :less      | "cloth"
-  cake         | :more      | "cake"
-  corner       | :more      | "corner"
-  square       | :more      | "candle"
-  runner       | :more      | "runner"
-  border       | :more      | "border"
+// A kind's name is the task's name in an address. Don't reorder these or add one, since their order
+// decides the tables of every banquet and rehearsal, and so what each link and saved game means.
+pub table Kind | wish: Wish {
+  teapot       | :less
+  sugar        | :less
+  cloth        | :less
+  cake         | :more
+  corner       | :more
+  candle       | :more
+  runner       | :more
+  border       | :more
 }
 
-pub Kind is Json
+// Saved rehearsals hold these names, and have always called the Candle "square".
+pub Kind is Json { candle as "square" }
 
 pub type Figure =
   | teapot(chairs: Triangle)
@@ -27,7 +29,7 @@ pub type Figure =
   | cake(flags: Triangle)
   // The ribbon starts at the triangle's first corner.
   | corner(top: Triangle)
-  | square(candle: Point, edge: Segment)
+  | candle(stick: Point, edge: Segment)
   | runner(pin: Point, edge: Segment, far_side: Segment)
   // The border starts at the first of the table's four corners.
   | border(top: Polygon)
@@ -39,7 +41,7 @@ pub fn Figure.kind(self) -> Kind {
     :cloth(_) => :cloth
     :cake(_) => :cake
     :corner(_) => :corner
-    :square(_, _) => :square
+    :candle(_, _) => :candle
     :runner(_, _, _) => :runner
     :border(_) => :border
   }

@@ -1,10 +1,10 @@
 import random { Rng }
 import ../courses/border
 import ../courses/cake
+import ../courses/candle
 import ../courses/cloth
 import ../courses/corner
 import ../courses/runner
-import ../courses/square
 import ../courses/sugar
 import ../courses/teapot
 import ./drafting { Construction }
@@ -42,7 +42,7 @@ fn propose(kind: Kind, edit rng: Rng, aisle: Int) -> Layout? {
     :cloth => cloth.propose(edit rng, aisle)
     :cake => cake.propose(edit rng, aisle)
     :corner => corner.propose(edit rng, aisle)
-    :square => square.propose(edit rng, aisle)
+    :candle => candle.propose(edit rng, aisle)
     :runner => runner.propose(edit rng, aisle)
     :border => border.propose(edit rng, aisle)
   }
@@ -55,7 +55,7 @@ pub fn Puzzle.construction(self) -> Construction {
     :cloth(top) => cloth.construct(top)
     :cake(flags) => cake.construct(flags)
     :corner(top) => corner.construct(top)
-    :square(candle, edge) => square.construct(candle, edge)
+    :candle(stick, edge) => candle.construct(stick, edge)
     :runner(pin, edge, far_side) => runner.construct(pin, edge, far_side)
     :border(top) => border.construct(top)
   }

@@ -75,7 +75,7 @@ pub fn fortune(layout: Layout, seat: Seat, piece: Point) -> F64 {
       if (to - from).cross(piece - from) > 0.0 { angle } else { 360.0.to_radians() - angle }
     }
     :corner(top) => opening(top.a, seat.place, piece)
-    :square(candle, track) => {
+    :candle(candle, track) => {
       if edge.from != track.to and edge.to != track.from {
         panic("the guest isn't beside the track")
       }

@@ -64,7 +64,7 @@ pub view Card(feast: Banquet, verdicts: List<Verdict>, friend: List<Points>?, on
         <SketchLegend/>
         if banquet.weakest(verdicts) is some(course) {
           kind = verdicts[course].kind
-          <a class="button ivory" href="?rehearse={kind.word}">{words.rehearse(kind)}</a>
+          <a class="button ivory" href="?rehearse={kind.name}">{words.rehearse(kind)}</a>
         }
         <Challenge number={feast.number} verdicts={verdicts}/>
         <AnotherBanquet after={feast.number}/>
@@ -129,7 +129,7 @@ pub view RehearsalCard(practice: Rehearsal, verdicts: List<Verdict>, on.review: 
       <footer>
         <SketchLegend/>
         <a class="button ivory" href="./">"Back to the invitation"</a>
-        <a class="button primary" href="?rehearse={practice.kind.word}">"Rehearse again"</a>
+        <a class="button primary" href="?rehearse={practice.kind.name}">"Rehearse again"</a>
       </footer>
     </article>
   </main>

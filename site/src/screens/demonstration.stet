@@ -12,7 +12,7 @@ import ../rules/room
 import ../rules/timeline { Camera, Timeline }
 import ../rules/verdict
 
-const program: List<Kind> = [:teapot, :cloth, :square, :cake]
+const program: List<Kind> = [:teapot, :cloth, :candle, :cake]
 
 // Banquets have seeds from 1 up, so this gives away none of their answers.
 fn example(turn: Int) -> Puzzle {

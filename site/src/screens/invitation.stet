@@ -80,7 +80,7 @@ view Rehearsals() {
   <nav aria-labelledby="rehearse">
     <p id="rehearse">"Or rehearse one course:"</p>
     for kind in Kind.all {
-      <a href="?rehearse={kind.word}" aria-label={words.rehearse(kind)}>{words.noun(kind)}</a>
+      <a href="?rehearse={kind.name}" aria-label={words.rehearse(kind)}>{words.noun(kind)}</a>
     }
   </nav>
 }

@@ -80,7 +80,7 @@ test "all eight tasks are offered, and today's banquet is still the one main but
 
 test "a rehearsal is still there after a banquet's course and another task's warm-up" {
   set_time_limit(2m)
-  tab = rehearsing(:square, [[20, 0]])
+  tab = rehearsing(:candle, [[20, 0]])
   tab.click("A Table Without a Head")
   for way_in in ["Lay today's banquet", "Rehearse the Cloth"] {
     tab.click(way_in)

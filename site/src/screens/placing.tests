@@ -193,7 +193,7 @@ test "only a warm-up measures before it's served, and none marks the answer or t
   tab.set_reduced_motion(true)
   tab.press("right")
   expect tab.count(css(giveaways)) == 0
-  tab.visit("/?rehearse={kind.word}")
+  tab.visit("/?rehearse={kind.name}")
   for table in 0..6 {
     for key in ["right", "enter"] {
       expect (tab.count(css(giveaways)) > 0) == (table == 0)

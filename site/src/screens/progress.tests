@@ -60,7 +60,7 @@ fn card_with_pulls(kind: Kind, pulls: [F64]) -> BrowserTab {
     kept.serve(kind, 1, table, Placement { x: place.x, y: place.y })
   }
 
-  with_saved("rehearsals", json.encode(kept), "/?rehearse={kind.word}&card=1")
+  with_saved("rehearsals", json.encode(kept), "/?rehearse={kind.name}&card=1")
 }
 
 test "two borders of five on the middle are a pull of 40%, whatever the warm-up was" {

@@ -11,7 +11,7 @@ import ../words
 const below_every_pull = -101
 
 data Row {
-  word: Text,
+  task: Text,
   relation: Text,
   points: Int,
   keen: Int,
@@ -26,7 +26,7 @@ pub view Record() {
   live verdicts = habits.recorded_verdicts(saved.ledger)
   live banquets = @verdicts.size / course_count
   live rows = habits.habits(@verdicts).map(habit => Row {
-    word: habit.kind.word,
+    task: habit.kind.name,
     relation: words.about(habit.kind).relation,
     points: habit.average_points,
     keen: habit.times_keen,
@@ -58,7 +58,7 @@ pub view Record() {
           "keen" => "{row.keen} of {@banquets}"
           "middling" => "{row.middling} of {@banquets}"
           "pull_rank" => <Pull pull={row.pull}/>
-          "actions" => <a href="?rehearse={row.word}" aria-label="Rehearse: {row.relation}">
+          "actions" => <a href="?rehearse={row.task}" aria-label="Rehearse: {row.relation}">
             "Rehearse"
           </a>
           else => "{@table.cell_text(row, field)}"

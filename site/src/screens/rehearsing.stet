@@ -36,7 +36,7 @@ view Tables(kind: Kind, number: Ordinal) {
   task keep_the_card {
     run while @verdicts.size == table_count
 
-    router.replace("?rehearse={kind.word}&card={number}")
+    router.replace("?rehearse={kind.name}&card={number}")
   }
 
   <Masthead

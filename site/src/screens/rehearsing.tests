@@ -126,8 +126,8 @@ test "the number of a card that this browser hasn't earned is ignored" {
 test "a table is served once, whether or not the other tab has heard of it" {
   set_time_limit(2m)
   is_heard = each(true, false)
-  layout = layouts_of(:square, 1)[1]
-  first = rehearsing(:square, [[0]])
+  layout = layouts_of(:candle, 1)[1]
+  first = rehearsing(:candle, [[0]])
   behind = first.stored(:local, "rehearsals")
   second = open_tab("/?rehearse=candle", browser: if is_heard { "tab" } else { "deaf" })
   if not is_heard { second.store(:local, "rehearsals", behind) }

@@ -128,10 +128,10 @@ fn diary_text(kind: Kind, played: [List<Int>]) -> Text {
 
 // Opens whichever table of this task comes after those.
 pub fn rehearsing(kind: Kind, played: [List<Int>]) -> BrowserTab {
-  with_saved("rehearsals", diary_text(kind, played), "/?rehearse={kind.word}")
+  with_saved("rehearsals", diary_text(kind, played), "/?rehearse={kind.name}")
 }
 
 // Opens the card of the last of those.
 pub fn rehearsal_card(kind: Kind, played: [List<Int>]) -> BrowserTab {
-  with_saved("rehearsals", diary_text(kind, played), "/?rehearse={kind.word}&card={played.size}")
+  with_saved("rehearsals", diary_text(kind, played), "/?rehearse={kind.name}&card={played.size}")
 }

@@ -20,7 +20,7 @@ pub fn propose(edit rng: Rng, aisle: Int) -> Layout? {
     seat_on(table.edge(-1), 0.5, :slice(candle, track.from)),
     seat_on(table.edge(1), 0.5, :slice(track.to, candle)),
   ]
-  Layout { table, figure: :square(candle, track), seats, track, answer, middle: track.midpoint() }
+  Layout { table, figure: :candle(candle, track), seats, track, answer, middle: track.midpoint() }
 }
 
 pub fn construct(candle: Point, edge: Segment) -> Construction {
