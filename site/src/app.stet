@@ -17,8 +17,7 @@ import ./screens/sitting { Sitting }
 // The page works in any folder of a site, since all of its addresses are query strings.
 const config = site.Config { base: "./" }
 
-// The ledger is only written by serving a course or forgetting a banquet, and neither can undo a
-// placement.
+// Only these four functions write to storage. This says nothing of what each of them writes.
 claim never uses Storage.set except [
   saved.serve,
   saved.forget,
@@ -60,7 +59,10 @@ view Page() {
   } else if @rehearsed is some(kind) {
     <Rehearsing key={kind.name} kind={kind} card={router.query("card")?.to_int()}/>
   } else {
-    <Invitation is_lost={@requested is not none} is_unknown_task={@to_rehearse is not none}/>
+    <Invitation
+      is_unknown_banquet={@requested is not none}
+      is_unknown_task={@to_rehearse is not none}
+    />
   }
   <dialog.ConfirmDialog/>
 }

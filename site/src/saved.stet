@@ -78,7 +78,7 @@ fn friend_key(number: Number) -> Text { "friend/{number}" }
 
 // If storage is full, the points are left to the link.
 pub fn remember_friend(number: Number, points: [Points]) {
-  // A challenge can't touch a placement, or a ledger that has been set aside.
+  // A challenge can't write over the ledger, or over one that has been set aside.
   claim before Storage.set(_, key, _) { not key.starts_with("ledger") }
 
   _ = Storage.set(:local, friend_key(number), challenge.write(points))

@@ -5,9 +5,9 @@ import ../geometry/segment { Segment }
 import ../rules/layout { Layout }
 import ./svg
 
-// A cloth stays folded until it's served. If it grew to fit as it moved, it would be a gauge, which
-// only a warm-up may have.
-pub view Setting(layout: Layout, piece: Point, is_served: Bool) {
+// `is_unfolded` only affects a cloth, which then reaches the nearest edge. That makes it a gauge,
+// so only a warm-up unfolds one before it's served.
+pub view Setting(layout: Layout, piece: Point, is_unfolded: Bool) {
   if layout.track is some(track) { <path class="track" d={svg.along(track)}/> }
   match layout.figure {
     :teapot(_) => {
@@ -21,7 +21,7 @@ pub view Setting(layout: Layout, piece: Point, is_served: Bool) {
     }
     :cloth(_) => <Cloth
       at={piece}
-      radius={if is_served { layout.table.clearance(piece) } else { 24.0 }}
+      radius={if is_unfolded { layout.table.clearance(piece) } else { 24.0 }}
     />
     :cake(flags) => <Cake at={piece} flags={flags.corners()}/>
     :corner(top) => <Ribbon from={top.a} to={piece}/>

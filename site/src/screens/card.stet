@@ -13,9 +13,9 @@ import ../rules/score { Points }
 import ../rules/verdict { Verdict }
 import ../saved
 import ../words
-import ./afresh { BanquetNotices, RehearsalNotices }
 import ./forgetting { ForgetButton }
 import ./friend { Challenge, Comparison }
+import ./notices { BanquetNotices, RehearsalNotices }
 import ./progress { Progress }
 import ./record { Record }
 
@@ -175,7 +175,7 @@ view PieceMark() { <circle class="yours" r="5.5"/> }
 view Sketch(layout: Layout, piece: Point) {
   <svg viewBox="50 55 {room.width - 100.0} {room.height - 110.0}" aria-hidden="true">
     <path class="wood" d={svg.outline(layout.table.corners)}/>
-    <Setting layout={layout} piece={piece} is_served={true}/>
+    <Setting layout={layout} piece={piece} is_unfolded={true}/>
     <g transform="{svg.moved_to(layout.middle)} scale(3)"><MiddleMark at={Point {}}/></g>
     <g transform="{svg.moved_to(layout.answer)} scale(2.4)"><FairMark at={Point {}}/></g>
     <g transform="{svg.moved_to(piece)} scale(2.4)"><PieceMark/></g>

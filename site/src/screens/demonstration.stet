@@ -57,7 +57,7 @@ view Example(sample: Puzzle, turn: Int, on.done) {
       watching={@shown.piece}
     >
       view underlay() { <Measurements guests={@guests} shown={@shown}/> }
-      <Setting layout={@layout} piece={@shown.piece} is_served={true}/>
+      <Setting layout={@layout} piece={@shown.piece} is_unfolded={true}/>
       <Reactions layout={@layout} guests={@guests} shown={@shown}/>
       <Drawing timeline={@timeline} time={edit @time}/>
       if @time >= @timeline.last_stroke_ends { <FairMark at={@layout.answer}/> }

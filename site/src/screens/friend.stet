@@ -22,7 +22,7 @@ pub view Comparison(total: Int, friend: List<Points>?) {
   }
 }
 
-fn invitation(number: Number, verdicts: [Verdict]) -> Text {
+fn challenge_text(number: Number, verdicts: [Verdict]) -> Text {
   (path, _) = router.url.cut('?')
   card = challenge.write(verdicts.map(judged => judged.points))
   "I scored {banquet.total(verdicts)} of {best_total} at A Table Without a Head. Can you do better? "
@@ -39,7 +39,7 @@ pub view Challenge(number: Number, verdicts: List<Verdict>) {
   action share() {
     skip if running
 
-    text = invitation(number, verdicts)
+    text = challenge_text(number, verdicts)
     @is_copied = await Clipboard.write(text)
     @message = text
   }

@@ -6,9 +6,9 @@ import ../rules/banquet { Number, course_count, last_number }
 import ../rules/figure { Kind }
 import ../saved
 import ../words
-import ./afresh { AfreshNotice }
 import ./demonstration { Demonstration }
 import ./forgetting { ForgottenNotice }
+import ./notices { AfreshNotice }
 
 fn todays_banquet() -> Number {
   banquet.of_the_day(locale.local_date(Clock.now()) else time.date(Clock.now()))
@@ -19,9 +19,8 @@ fn welcome(served: Int) -> Str {
   if served < course_count { "Return to today's banquet" } else { "See today's card" }
 }
 
-// `is_lost` means that the address asked for a banquet that doesn't exist, and `is_unknown_task`
-// that it asked to rehearse such a task.
-pub view Invitation(is_lost: Bool, is_unknown_task: Bool) {
+// The flags say that the address asked for a banquet, or a task to rehearse, that doesn't exist.
+pub view Invitation(is_unknown_banquet: Bool, is_unknown_task: Bool) {
   var today = todays_banquet()
 
   // A tab that's left open overnight moves on to the new day's banquet.
@@ -54,7 +53,7 @@ pub view Invitation(is_lost: Bool, is_unknown_task: Bool) {
           <li>"Hear from whoever you slighted most."</li>
         </ol>
         <p class="advice">"There are eight courses. The answer is never simply the middle."</p>
-        if is_lost {
+        if is_unknown_banquet {
           <p class="alert warning" role="alert">
             "That link's banquet doesn't exist. They run from 1 to {last_number}."
           </p>

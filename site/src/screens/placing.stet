@@ -94,7 +94,7 @@ pub view Placing(course: Course, children: view(), on.serve: Point) {
           view underlay() {
             if @preview is some(shown) { <Measurements guests={course.guests} shown={shown}/> }
           }
-          <Setting layout={@layout} piece={@piece} is_served={@preview is not none}/>
+          <Setting layout={@layout} piece={@piece} is_unfolded={@preview is not none}/>
           <circle class="focus-ring" r="41" transform={svg.moved_to(@piece)}/>
           if @moved_to is none {
             <circle class="beacon" r="46" transform={svg.moved_to(@piece)}/>

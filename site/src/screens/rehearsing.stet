@@ -4,10 +4,10 @@ import ../rules/diary { Ordinal, table_count }
 import ../rules/figure { Kind }
 import ../rules/rehearsal { Rehearsal }
 import ../saved
-import ./afresh { RehearsalNotices }
 import ./card { RehearsalCard }
 import ./course { Course }
 import ./masthead { Masthead }
+import ./notices { RehearsalNotices }
 import ./round { Round, pacing }
 
 // `card` is the number in the address, if it has one.
@@ -16,10 +16,10 @@ pub view Rehearsing(kind: Kind, card: Int?) {
   var number = saved.diary.opened(kind, card)
 
   // The diary can lose this rehearsal, if another tab starts afresh.
-  live is_lost = @number > saved.diary.current(kind)
+  live is_gone_from_diary = @number > saved.diary.current(kind)
 
   task follow_the_address {
-    restart on card, @is_lost
+    restart on card, @is_gone_from_diary
 
     @number = saved.diary.opened(kind, card)
   }

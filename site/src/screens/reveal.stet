@@ -60,7 +60,7 @@ pub view Reveal(
               if not @is_drawing { <Measurements guests={course.guests} shown={@shown}/> }
             }
             <g class="setting" class.dimmed={@is_drawing}>
-              <Setting layout={@layout} piece={@shown.piece} is_served={true}/>
+              <Setting layout={@layout} piece={@shown.piece} is_unfolded={true}/>
             </g>
             // When the camera comes back in, lines that left the room would cross the words above
             // it and below it. At the sides they may run on.

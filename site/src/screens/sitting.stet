@@ -2,10 +2,10 @@
 import ../rules/banquet { Banquet, Number, course_count }
 import ../rules/score { Points }
 import ../saved
-import ./afresh { BanquetNotices }
 import ./card { Card }
 import ./course { Course }
 import ./masthead { Masthead }
+import ./notices { BanquetNotices }
 import ./round { Round, pacing }
 
 // `challenged` has the points in the address, which show even if they couldn't be saved.
