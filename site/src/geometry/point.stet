@@ -36,9 +36,3 @@ pub fn Point.toward(self, other: Point, fraction: F64) -> Point { self + (other 
 pub fn Point.sweep(self, from: Point, to: Point) -> F64 {
   ((to - self).angle() - (from - self).angle()).floor_mod(tau)
 }
-
-pub fn average(points: [Point]) -> Point {
-  require not points.is_empty()
-
-  Point { x: points.sum(p => p.x), y: points.sum(p => p.y) } / F64(points.size)
-}

@@ -33,12 +33,6 @@ pub fn sight(miss: Centimeters, to_middle: Centimeters, apart: Centimeters) -> S
   claim (result == :middling) == (miss > 12 and to_middle < miss and to_middle <= apart / 2)
   claim (result == :close) == (12 < miss <= 30 and result != :middling)
 
-  // Nobody is told that she chose the middle unless her piece is nearer to it than to the answer.
-  claim if result == :middling { to_middle < miss }
-
-  // A piece that's right on the middle is always caught.
-  claim if to_middle == 0 and miss >= 50 { result == :middling }
-
   if miss <= keen_miss { return :keen }
   if to_middle < miss and 2 * to_middle <= apart { return :middling }
   if miss <= close_miss { :close } else { :astray }
