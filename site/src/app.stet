@@ -8,8 +8,8 @@ import ./rules/challenge
 import ./rules/figure { Kind }
 import ./rules/ledger
 import ./saved
-import ./screens/card { ForgottenCard }
 import ./screens/forgetting
+import ./screens/forgotten_card { ForgottenCard }
 import ./screens/invitation { Invitation }
 import ./screens/rehearsing { Rehearsing }
 import ./screens/sitting { Sitting }

@@ -4,10 +4,10 @@ import ../rules/diary { Ordinal, table_count }
 import ../rules/figure { Kind }
 import ../rules/rehearsal { Rehearsal }
 import ../saved
-import ./card { RehearsalCard }
 import ./course { Course }
 import ./masthead { Masthead }
 import ./notices { RehearsalNotices }
+import ./rehearsal_card { RehearsalCard }
 import ./round { Round, pacing }
 
 // `card` is the number in the address, if it has one.

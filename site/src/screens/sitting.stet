@@ -2,7 +2,7 @@
 import ../rules/banquet { Banquet, Number, course_count }
 import ../rules/score { Points }
 import ../saved
-import ./card { Card }
+import ./banquet_card { BanquetCard }
 import ./course { Course }
 import ./masthead { Masthead }
 import ./notices { BanquetNotices }
@@ -29,7 +29,12 @@ pub view Sitting(number: Number, challenged: List<Points>?) {
   >
     view notices() { <BanquetNotices/> }
     view card() {
-      <Card feast={@feast} verdicts={@verdicts} friend={@friend} on.review={@pace.review(value)}/>
+      <BanquetCard
+        feast={@feast}
+        verdicts={@verdicts}
+        friend={@friend}
+        on.review={@pace.review(value)}
+      />
     }
   </Round>
 }

@@ -1,0 +1,1 @@
+main.forgotten { padding-top: 1rem }
