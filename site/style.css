@@ -10,6 +10,9 @@
 
   --carpet: #12302f;
   --paper: #f8f0dd;
+  --ivory: #fffaf0;
+  --parchment: #f0e5cb;
+  --tan: #c4b088;
   --ink: #2b1d16;
   --faded-ink: #6a5647;
   --paper-line: #dcccaa;
@@ -37,7 +40,7 @@ html { overflow: auto; background: var(--carpet) }
 .hall :where(header, main) :is(h1, h2, h3, p) { margin-block: 0 }
 
 .eyebrow { color: var(--faded-ink); font-size: 0.72rem; letter-spacing: 0.09em; text-transform: uppercase }
-.ivory { border: 1px solid #c4b088; background: #fffaf0; color: var(--ink) }
+.ivory { border: 1px solid var(--tan); background: var(--ivory); color: var(--ink) }
 .ivory:is(:hover, [aria-pressed="true"]) { background: var(--gold) }
 
 /* The main button stays in view, so that giving it the focus never scrolls the table away. */
@@ -69,8 +72,13 @@ html { overflow: auto; background: var(--carpet) }
   box-shadow: 0 14px 40px #0007;
 }
 
+/* A card's panels sit side by side where there's room. One that's about a sight takes its color. */
+.panels { display: grid; grid-template-columns: repeat(auto-fit, minmax(16rem, 1fr)); gap: 0.7rem }
+.panels > section { padding: 0.45rem 0.8rem; border-top: 2px solid var(--sight, var(--wine)); background: var(--parchment); font-size: 0.95rem }
+.panels h2 { color: var(--sight, var(--wine)); font-size: 1rem }
+
 dialog.confirm { background: var(--paper); color: var(--ink) }
-.confirm-buttons :not(.danger) { border: 1px solid #c4b088; background: #fffaf0 }
+.confirm-buttons :not(.danger) { border: 1px solid var(--tan); background: var(--ivory) }
 .confirm-buttons .danger { background: var(--wine) }
 
 .brief { display: grid; gap: 0.3rem }

@@ -9,7 +9,7 @@ path { stroke-linecap: round; stroke-linejoin: round }
 
 text { fill: var(--ink); font-size: 17px; font-weight: 700; text-anchor: middle; dominant-baseline: central }
 .place-card rect { stroke: #0006 }
-.outcry :is(rect, path) { fill: #fffaf0 }
+.outcry :is(rect, path) { fill: var(--ivory) }
 .outcry text { fill: var(--wine); font-style: italic }
 
 .halo { fill: none; stroke: #1c0f09; stroke-width: 7; opacity: 0.75 }

@@ -8,4 +8,4 @@ path { stroke-linecap: round; stroke-linejoin: round }
 .cushion { fill: #6e1f2a }
 .chair-back { fill: none; stroke: #b98c46; stroke-width: 6 }
 .sleeves { fill: none; stroke-width: 13 }
-.gloves { stroke: #fffaf0; stroke-width: 12 }
+.gloves { stroke: var(--ivory); stroke-width: 12 }

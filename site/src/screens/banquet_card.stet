@@ -24,7 +24,7 @@ pub view BanquetCard(
     view total() { <Total points={@total} after=" / {best_total}"/> }
     <BanquetNotices/>
     <Comparison total={@total} friend={friend}/>
-    <div class="findings">
+    <div class="panels findings">
       <Finding
         class="keen"
         title="You see well"

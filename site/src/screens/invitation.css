@@ -9,7 +9,7 @@ li::marker { color: var(--wine) }
 form { display: grid; grid-template-columns: minmax(0, 1fr) auto; gap: 0.4rem; margin: 0 }
 form > * { margin: 0 }
 label { grid-column: span 2; color: var(--faded-ink); font-size: 0.85rem; font-weight: 400 }
-input { width: 100%; border-color: #a8936a; background: #fffaf0 }
+input { width: 100%; border-color: #a8936a; background: var(--ivory) }
 
 nav { display: grid; grid-template-columns: repeat(4, 1fr); gap: 0 0.5rem; font-size: 0.9rem }
 nav p { grid-column: span 4; color: var(--faded-ink); font-size: 0.85rem }

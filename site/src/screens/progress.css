@@ -1,10 +1,8 @@
-.progress { display: grid; grid-template-columns: repeat(auto-fit, minmax(16rem, 1fr)); gap: 0.7rem }
-section { display: grid; gap: 0.3rem; align-content: start; padding: 0.45rem 0.8rem; border-top: 2px solid var(--wine); background: #f0e5cb; font-size: 0.95rem }
-h2 { color: var(--wine); font-size: 1rem }
+section { display: grid; gap: 0.3rem; align-content: start }
 .best { color: #27693f; font-weight: 700 }
 .muted { color: var(--faded-ink); font-size: 0.85rem }
 
-.history { display: grid; grid-template-columns: repeat(10, minmax(0, 1fr)); gap: 0.2rem; align-items: end; margin: 0; padding: 0; border-bottom: 1px solid #c4b088; list-style: none }
+.history { display: grid; grid-template-columns: repeat(10, minmax(0, 1fr)); gap: 0.2rem; align-items: end; margin: 0; padding: 0; border-bottom: 1px solid var(--tan); list-style: none }
 .history li { display: grid; margin: 0; font-size: 0.8rem; text-align: center }
 .history li:last-child { --column: var(--wine); color: var(--wine); font-weight: 700 }
-.column { background: var(--column, #c4b088) }
+.column { background: var(--column, var(--tan)) }

@@ -8,7 +8,7 @@ pub view Progress(practice: Rehearsal, pull: Int?) {
   live averages = practice.averages(saved.diary)
   live at_banquets = habits.habit(practice.kind, habits.recorded_verdicts(saved.ledger))
 
-  <div class="progress">
+  <div class="panels">
     <section>
       <h2>"Your latest averages, oldest first"</h2>
       <ol class="history">
