@@ -1,11 +1,11 @@
 @import "stet/look";
+@import "./layouts.css";
 
 @palette { color: #8a2433; gray: warm }
 
 :root {
   --font-sans: "Iowan Old Style", "Palatino Linotype", Palatino, Georgia, "Liberation Serif", serif;
   --font-heading: var(--font-sans);
-  --font-size: 17px;
   --radius: 6px;
 
   --carpet: #12302f;
@@ -46,21 +46,6 @@ html { overflow: auto; background: var(--carpet) }
 /* The main button stays in view, so that giving it the focus never scrolls the table away. */
 .hall .onward { position: sticky; bottom: 0.5rem; width: 100%; min-height: 2.8rem; box-shadow: 0 0 0 0.5rem var(--paper); font-size: 1.05rem }
 
-/* A course has the table on the left, and a menu card beside it. */
-.course {
-  --card-width: min(24rem, 44vw);
-
-  display: grid;
-  grid-template-columns: minmax(0, calc((100dvh - 6.5rem) * 800 / 720)) var(--card-width);
-  gap: 1.5rem;
-  place-content: center;
-  align-items: center;
-  padding: 0 1.5rem 0.75rem;
-}
-
-.stage { position: relative; user-select: none; -webkit-user-select: none }
-.stage > svg { display: block; width: 100%; overflow: visible }
-
 .menu-card {
   position: relative;
   padding: 1.5rem;
@@ -80,29 +65,6 @@ html { overflow: auto; background: var(--carpet) }
 dialog.confirm { background: var(--paper); color: var(--ink) }
 .confirm-buttons :not(.danger) { border: 1px solid var(--tan); background: var(--ivory) }
 .confirm-buttons .danger { background: var(--wine) }
-
-.brief { display: grid; gap: 0.3rem }
-.brief h1 { font-size: 2rem; font-weight: 400; line-height: 1.1 }
-.instruction { font-size: 1.08rem; line-height: 1.4 }
-.notes { display: grid; gap: 0.9rem; margin-top: 0.9rem; padding-top: 0.9rem; border-top: 1px solid var(--paper-line) }
-
-/* On a phone, the card is cut in two, and the table goes between the halves. */
-@media (max-width: 860px) and (orientation: portrait) {
-  .course { grid-template-columns: minmax(0, 36rem); gap: 0.6rem; align-content: start; padding: 0 0.6rem 1rem }
-  .course .stage { order: 1; overflow: clip; margin-inline: -0.6rem; padding-block: 0.4rem }
-  .course .menu-card { display: contents }
-  .brief, .notes { padding: 0.8rem 1rem; border-radius: 3px; background: var(--paper); z-index: 1 }
-  .brief h1 { font-size: 1.5rem }
-  .instruction { font-size: 0.95rem }
-  .notes { order: 2; margin: 0; border: 0 }
-}
-
-/* On a phone that's on its side, the table stays put while the card scrolls. */
-@media (max-height: 560px) and (orientation: landscape) {
-  :root { --font-size: 14px }
-  .course { align-items: start }
-  .course .stage { position: sticky; top: 1rem }
-}
 
 .sight { padding: 0.1rem 0.6rem; border-radius: 1rem; background: var(--sight); color: #fff; font-size: 0.8rem; white-space: nowrap }
 .keen { --sight: #27693f }

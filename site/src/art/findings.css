@@ -21,11 +21,6 @@ text { fill: var(--ink); font-size: 17px; font-weight: 700; text-anchor: middle;
 .legend :global(span) { display: flex; gap: 0.35rem; align-items: center }
 .legend :global(svg) { width: 1.3rem }
 
-/* The table is half the size on a phone, but its labels still have to be read. */
-@media (max-width: 560px), (max-height: 560px) {
-  .label { scale: 1.35 }
-}
-
 @keyframes appear {
   from { opacity: 0 }
 }

@@ -15,10 +15,6 @@ path { stroke-linecap: round; stroke-linejoin: round }
 .bevel { stroke: #6d4a12; opacity: 0.35 }
 .pencil { fill: #25619c; stroke: #12304f }
 
-@media (max-width: 560px), (max-height: 560px) {
-  .stroke { stroke-width: 3.2 }
-}
-
 @keyframes pick-up {
   from { opacity: 0 }
 }

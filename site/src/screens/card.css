@@ -8,7 +8,3 @@ h1 { font-size: clamp(1.6rem, 5vw, 2.2rem); font-weight: 400; line-height: 1.1; 
 
 footer { display: flex; flex-wrap: wrap; gap: 0.6rem; align-items: center; justify-content: end }
 footer :global(.legend) { margin-right: auto }
-
-@media (max-width: 760px) {
-  article { padding: 1.2rem 1rem }
-}

@@ -6,18 +6,3 @@ ol { display: flex; gap: 0.35rem; justify-content: center; margin: 0; padding: 0
 li { display: grid; place-items: center; width: 1.9rem; height: 1.9rem; margin: 0; border: 1px solid #fff6; border-radius: 50%; background: var(--sight, none); font-size: 0.8rem }
 .unserved { border-color: #fff3 }
 [aria-current] { border: 2px solid var(--gold) }
-
-@media (max-width: 600px), (max-height: 560px) {
-  .masthead { padding: 0.5rem 0.8rem; font-size: 0.8rem }
-  a { font-size: 0.95rem }
-  li { width: 1.6rem; height: 1.6rem; font-size: 0.7rem }
-}
-
-@media (max-height: 560px) {
-  .masthead { padding-block: 0.3rem; line-height: 1.15 }
-}
-
-@media (max-width: 600px) {
-  .masthead { grid-template-columns: auto 1fr }
-  ol { grid-area: 2 / 1 / 3 / 3 }
-}

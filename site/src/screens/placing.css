@@ -15,10 +15,6 @@
   .keys { display: none }
 }
 
-@media (max-width: 860px), (max-height: 560px) {
-  .watchers, .readout { display: none }
-}
-
 @keyframes beckon {
   to { opacity: 0.25 }
 }

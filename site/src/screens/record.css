@@ -11,14 +11,3 @@ p { color: var(--faded-ink); font-size: 0.9rem }
 circle { fill: var(--gold); stroke: var(--ink); stroke-width: 1.5 }
 .cross { stroke: var(--ink); stroke-width: 2.5 }
 .record :global(:is(table, thead, tbody, tr, th, td)) { border-color: var(--paper-line); background: none }
-
-/* Where the rows aren't cards, words wrap and the bar gives way, so that all six columns fit. */
-@media (min-width: 761px) {
-  .record :global(td:first-child) { white-space: normal }
-  .record .pull svg { width: min(8rem, 11vw) }
-}
-
-@media (min-width: 761px) and (max-width: 1060px) {
-  .record :global(:is(th, th button)) { height: auto; white-space: normal }
-  .record :global(th button) { padding-block: 0.3rem; line-height: 1.2; text-align: inherit }
-}

@@ -14,10 +14,3 @@ li { display: flex; gap: 0.5rem; align-items: center; margin: 0 }
 li b { margin-left: auto; font-weight: inherit; font-variant-numeric: tabular-nums }
 .slighted { color: var(--wine); font-weight: 700 }
 .swatch { width: 0.75rem; height: 0.75rem; border: 1px solid #0005; border-radius: 50% }
-
-/* On a phone, these two share the window with the table. */
-@media (max-width: 860px) and (orientation: portrait), (max-height: 640px) and (orientation: landscape) {
-  .points b { font-size: 2.2rem }
-  .score p:last-child { display: flex; flex-wrap: wrap; gap: 0 0.5rem; align-items: center; justify-content: end }
-  .objection { grid-template-columns: 2.8rem 1fr; gap: 0 0.6rem; padding: 0.4rem 0.6rem }
-}

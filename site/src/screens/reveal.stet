@@ -51,7 +51,7 @@ pub view Reveal(
     @is_put_right = false
   }
 
-  <main class="course">
+  <main class="course revealed">
     <div class="stage" class.partitioned={course.puzzle.kind == :border}>
       <svg viewBox="0 0 {room.width} {room.height}" role="group" aria-label="The table">
         <Framed camera={if @is_drawing { @timeline.camera() } else { Camera {} }}>

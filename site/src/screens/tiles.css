@@ -9,9 +9,3 @@
 .relation { grid-column: span 2; font-size: 0.88rem; line-height: 1.2 }
 .theirs { grid-column: span 2; color: var(--faded-ink); font-size: 0.8rem }
 .earned { font-size: 1.25rem; font-weight: 400; line-height: 1 }
-
-@media (max-width: 760px) {
-  .tiles { grid-template-columns: 1fr 1fr; gap: 0.5rem }
-  .caption { padding-inline: 0.4rem }
-  .caption .sight { padding-inline: 0.4rem; font-size: 0.68rem }
-}
