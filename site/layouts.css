@@ -1,4 +1,4 @@
-/* Every rule that depends on the window's size is in this file.
+/* Every limit on the window's size is in this file.
 
    A course, a verdict and the invitation have one of three layouts:
    - Wide is the usual one, with the table on the left and a menu card beside it.

@@ -1,8 +1,23 @@
-import test_tabs { css, open_tab }
+import test_tabs { css, in_row, open_tab }
 import ./testing/games { moves, perfect, rehearsing, resumed }
-import ./testing/steps { choose_by_keys, serve, tab_to }
+import ./testing/steps { choose, choose_by_keys, serve, serve_and_go_on, tab_to }
 
 with test_tabs
+
+test "README.md's example runs as shown" {
+  set_time_limit(2m)
+  tab = open_tab("/?banquet=1")
+  expect tab.texts(css("h1")) == ["The Runner"]
+  for _ in 0..30 { tab.press("down") }
+  tab.press("enter")
+  tab.click("Skip to the verdict")
+  expect tab.texts(css(".points, .sight, .miss, figcaption"))
+    == ["25 / 100", "Taken for the middle", "43 cm from the fair spot", "Baroness Owl"]
+  expect tab.has_text(css("blockquote"), "I have 22 cm less room than Admiral Walrus.")
+  for target in ["Put it right", "Next course"] { choose(tab, target) }
+  for place in moves[1..] { serve_and_go_on(tab, place) }
+  expect tab.texts(in_row("Parallel lines", css(".pull"))) == ["66%"]
+}
 
 test "every screen fits a phone, and the verdict leaves the table in view" {
   (width, height) = each((360, 700), (844, 390))
