@@ -21,6 +21,8 @@ pub helper pacing(verdicts: List<Verdict>) {
   // The verdicts that the player has been shown.
   pub live settled = verdicts[..min(@withheld else @next, @next)]
 
+  // A course that has just been served is unveiled, and its verdict settles it. One that's opened
+  // again from the card is only reviewed, so its points stay.
   pub fn unveil(index: Int) {
     @reviewing = index
     @withheld = index
